@@ -1,0 +1,46 @@
+# Notes
+
+## Open questions
+The brief leaves these open. Each has the answer that the app uses today.
+
+- **Which way is "straight"?** Without a twist, as when two sheets lie face up and are taped
+  together. So a square's opposite edges make a cylinder when glued straight (a … a⁻¹), and a
+  Möbius band when reversed (a … a).
+- **Who gets the point for a piece?** The student whose target it matches, whoever closed it.
+- **When is "the end"?** When no free edge is left, or when a tutor stops the game. Scoring doesn't
+  end it, so a game with several polygons can give several points.
+- **Is there one tutor?** There may be several, who share one class. Each can review every game.
+
+## Rules that always hold
+### Who may see and do what
+- A visitor sees no game and nobody's name.
+- A student sees only the games that they play in.
+- A tutor sees every game, move by move. An admin is a tutor who also gives out roles.
+- Only a tutor sets up a game or stops one, and never one that they play in.
+- Nobody learns their opponent's target before the end, even if they're made a tutor meanwhile.
+  The opponent's points are hidden too, since a point would give the target away.
+- Nobody writes a note in someone else's name, or removes someone else's.
+
+### The game
+- Each edge is glued at most once, and never to itself.
+- The two students take turns. A turn is one gluing, and nobody can take it for them.
+- A move is never changed or taken back, and a game is never removed.
+- A game's polygons, students and targets never change. The students differ, and so do the targets.
+- Nothing is glued once a game is over.
+- A point is given only for a connected piece with no free edges that is the student's target, and
+  every such piece gives one.
+- How the polygons are labeled makes no difference to what a piece is, or to the points.
+
+## Other rules
+- A game has 1 to 6 polygons of 2 to 10 edges. The edges have to come to an even number, so that
+  they can all be glued.
+- A label has 1 to 3 characters and no spaces. No two edges share one, and `a` isn't `A`.
+- A target that can't be made from the polygons is refused. One that can be made may still be easy
+  to block: nothing checks that a game is fair.
+- Only students whose accounts aren't disabled, and who have accepted any invitation, can be given
+  a game.
+- The student with more points wins, and equal points are a draw. A stopped game shows its targets
+  and points, but has no winner, and isn't counted in anyone's record.
+- A move that's sent from a screen that hasn't seen the latest move is refused.
+- Notes are left only once a game is over, so that none can give a target away. Its students and
+  the tutors can all read and write them.
