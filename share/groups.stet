@@ -1,0 +1,39 @@
+// Sorts numbered things into the groups that some links join them in. Merged corners, connected
+// pieces, one-sidedness and boundaries are all found by this one function.
+
+pub type Link = (Int, Int)
+
+// Returns, for each of the numbers below `size`, the lowest number in its group.
+pub fn leaders(size: Size, links: [Link]) -> List<Int> {
+  require links.all(link => 0 <= link.0 < size and 0 <= link.1 < size)
+
+  claim result.size == size
+  claim every i in 0..size { 0 <= result[i] <= i and result[result[i]] == result[i] }
+
+  // Things that are linked are in one group.
+  claim agrees_across(links, result)
+
+  // Things are in one group only if a chain of links joins them: however they're colored, if the
+  // two ends of each link match, then each thing has its leader's color.
+  claim every colors: List<Int> {
+    if colors.size == size and agrees_across(links, colors) {
+      every i in 0..size { colors[result[i]] == colors[i] }
+    }
+  }
+
+  var found = List.filled_by(size, i => Int(i))
+  for link in links {
+    (one, other) = (found[link.0], found[link.1])
+    (kept, dropped) = (min(one, other), max(one, other))
+    found = found.map(leader => if leader == dropped { kept } else { leader })
+  }
+
+  found
+}
+
+spec fn agrees_across(links: [Link], values: [Int]) -> Bool {
+  every link in links { values.get(link.0) == values.get(link.1) }
+}
+
+expect leaders(3, []) == [0, 1, 2]
+expect leaders(5, [(3, 4), (1, 2), (4, 2), (1, 1)]) == [0, 1, 1, 1, 1]
