@@ -49,6 +49,8 @@ pub fn Board.new(take polygons: List<Polygon>) -> Board { Board { polygons, glui
 
 pub fn Board.edge_count(self) -> Int { count_edges(@polygons) }
 
+pub fn Board.sides(self) -> List<Size> { @polygons.map(polygon => polygon.size) }
+
 pub fn Board.is_complete(self) -> Bool { @gluings.size >= @edge_count() / 2 }
 
 pub fn Board.is_free(self, edge: Int) -> Bool {

@@ -1,5 +1,5 @@
 // Sorts numbered things into the groups that some links join them in. Merged corners, connected
-// pieces, one-sidedness and boundaries are all found by this one function.
+// pieces, one-sidedness and boundaries are all found in this way.
 
 pub type Link = (Int, Int)
 
@@ -33,6 +33,26 @@ pub fn leaders(size: Size, links: [Link]) -> List<Int> {
 
 spec fn agrees_across(links: [Link], values: [Int]) -> Bool {
   every link in links { values.get(link.0) == values.get(link.1) }
+}
+
+// The numbers in the group that `leader` leads, given everyone's leader.
+pub fn members(groups: [Int], leader: Int) -> List<Int> {
+  var found = List<Int>()
+  for i, group in groups {
+    if group == leader { found.push(i) }
+  }
+
+  found
+}
+
+// Each of these groups once, in the order that they first come in.
+pub fn distinct(groups: [Int]) -> List<Int> {
+  var found = List<Int>()
+  for group in groups {
+    if not found.has(group) { found.push(group) }
+  }
+
+  found
 }
 
 expect leaders(3, []) == [0, 1, 2]

@@ -1,0 +1,121 @@
+// What a board's gluings have made: which corners have merged, and what each piece is. Nothing here
+// reads a label, only how many sides each polygon has.
+import ./board { Board, Gluing }
+import ./groups { Link, distinct, leaders, members }
+import ./surface { Surface }
+
+// An edge runs clockwise from its `tail` to its `head`. A corner has the number of the edge that
+// starts at it.
+pub data Edge { polygon: Int, tail: Int, head: Int }
+
+// Some polygons that gluings connect. Merged corners count once, and so does a glued pair of edges.
+// `boundaries` is the number of loops that its free edges form.
+pub data Piece {
+  polygons: List<Int>,
+  corners: Int,
+  edges: Int,
+  free_edges: Int,
+  boundaries: Int,
+  is_one_sided: Bool,
+}
+
+pub fn Piece.euler(self) -> Int { @corners - @edges + @polygons.size }
+
+// The closed surface that this is, or none while it has free edges.
+pub fn Piece.surface(self) -> Surface? {
+  if @free_edges > 0 { return none }
+  Surface { euler: @euler(), is_one_sided: @is_one_sided }
+}
+
+// The closed surface that this would be with a disc over each of its holes.
+pub fn Piece.capped(self) -> Surface {
+  Surface { euler: @euler() + @boundaries, is_one_sided: @is_one_sided }
+}
+
+pub fn Piece.name(self) -> Text {
+  match (@capped().euler, @boundaries) {
+    (_, 0) => @capped().name()
+    (2, 1) => "Disc"
+    (2, 2) => "Cylinder"
+    (1, 1) => "Möbius band"
+    (_, holes) => "{@capped().name()} with {holes.with_noun("hole", "holes")}"
+  }
+}
+
+// `corner_groups` has, for each corner, the first of those that it has merged with. `piece_groups`
+// is the same for each polygon and those that it's connected to.
+pub data Topology {
+  edges: List<Edge>,
+  corner_groups: List<Int>,
+  piece_groups: List<Int>,
+  pieces: List<Piece>,
+}
+
+pub fn Topology.new(board: Board) -> Topology { work_out(board.sides(), board.gluings) }
+
+fn work_out(sides: [Size], gluings: [Gluing]) -> Topology {
+  edges = edges_of(sides)
+  free = free_edges(edges, gluings)
+  merges = gluings.flat_map(gluing => corner_links(edges, gluing))
+  corner_groups = leaders(edges.size, merges)
+  piece_groups = leaders(sides.size, gluings.map(gluing => polygon_link(edges, gluing)))
+  face_groups = leaders(2 * sides.size, gluings.flat_map(gluing => face_links(edges, gluing)))
+  loop_groups = leaders(edges.size, merges + free.map(edge => (edge.tail, edge.head)))
+
+  pieces = distinct(piece_groups).map(first => {
+    own = edges.filter(edge => piece_groups[edge.polygon] == first)
+    own_free = free.filter(edge => piece_groups[edge.polygon] == first)
+    Piece {
+      polygons: members(piece_groups, first),
+      corners: distinct(own.map(edge => corner_groups[edge.tail])).size,
+      edges: own_free.size + (own.size - own_free.size) / 2,
+      free_edges: own_free.size,
+      boundaries: distinct(own_free.map(edge => loop_groups[edge.tail])).size,
+      is_one_sided: face_groups[front(first)] == face_groups[back(first)],
+    }
+  })
+
+  Topology { edges, corner_groups, piece_groups, pieces }
+}
+
+fn edges_of(sides: [Size]) -> List<Edge> {
+  var edges = List<Edge>()
+  for polygon, count in sides {
+    start = edges.size
+    for side in 0..count {
+      edges.push(Edge { polygon, tail: start + side, head: start + (side + 1) % count })
+    }
+  }
+
+  edges
+}
+
+fn free_edges(edges: [Edge], gluings: [Gluing]) -> List<Edge> {
+  edges.filter(edge => not gluings.any(gluing => gluing.has(edge.tail)))
+}
+
+fn polygon_link(edges: [Edge], gluing: Gluing) -> Link {
+  (edges[gluing.first].polygon, edges[gluing.second].polygon)
+}
+
+// Two polygons that meet face up run opposite ways along their seam, so each tail meets a head.
+fn corner_links(edges: [Edge], gluing: Gluing) -> List<Link> {
+  (one, other) = (edges[gluing.first], edges[gluing.second])
+  match gluing.twist {
+    :straight => [(one.tail, other.head), (one.head, other.tail)]
+    :reversed => [(one.tail, other.tail), (one.head, other.head)]
+  }
+}
+
+// Where an ant gets to by walking over the seam. A piece is one-sided if the ant can walk from a
+// polygon's front to its back.
+fn face_links(edges: [Edge], gluing: Gluing) -> List<Link> {
+  (one, other) = polygon_link(edges, gluing)
+  match gluing.twist {
+    :straight => [(front(one), front(other)), (back(one), back(other))]
+    :reversed => [(front(one), back(other)), (back(one), front(other))]
+  }
+}
+
+fn front(polygon: Int) -> Int { 2 * polygon }
+fn back(polygon: Int) -> Int { 2 * polygon + 1 }
