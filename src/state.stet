@@ -1,9 +1,11 @@
 // What the server saves, and the rules that it follows. Rows are held in memory, and each change is
 // synced to a log on disk before the reply is sent.
 import server/members
+import server/private_rows { Private }
 import server/saved_state
 import server/store
 import ../share/board { Board }
+import ../share/surface { Target }
 import ./roles { Role }
 
 // A form shows the message that follows each `where`.
@@ -33,10 +35,14 @@ pub GameIndexes is store.Indexes<Text, Game> {
   }
 }
 
+pub data Targets { first: Target, second: Target } where first != second
+
 pub type State {
   // By user id. Show these to others, and not email addresses.
   pub names: store.Table<Text, UserName> = store.Table(),
   pub games: store.Table<Text, Game, store.InMemory, GameIndexes> = store.Table(),  // by id
+  // By game id, which is also each row's owner. Only access.known_targets can look inside.
+  pub targets: store.Table<Text, Private<Targets>> = store.Table(),
 }
 
 pub State is store.Tables
@@ -63,7 +69,7 @@ pub State is saved_state.Stored {
   // nothing is saved.
   fn rules(before: State, after: State, edit tx: saved_state.Tx) {
     // A new table won't compile until it's listed here. Give it a rule, or write `name: _`.
-    State { names, games } = after
+    State { names, games, targets } = after
 
     only_own_name = names.all_changes(before.names, (member_id, _, _) => member_id == tx.user_id)
     tx.guard_rule(
@@ -83,5 +89,13 @@ pub State is saved_state.Stored {
       "a game is set up by a tutor who isn't in it, with nothing glued",
       set_up_by_tutor,
     )
+
+    targets_stay = targets.all_old_rows(before.targets, _ => false)
+    tx.guard_rule("a game's targets never change", targets_stay)
+  }
+
+  fn invariants(before: State, after: State, edit checks: saved_state.Checks) {
+    has_targets = after.games.all_changes(before.games, (id, _, _) => after.targets.has(id))
+    checks.guard_rule("every game has targets", has_targets)
   }
 }

@@ -16,6 +16,7 @@ fn new_game() -> Game {
 fn state_with(game: Game) -> State {
   var sample = State {}
   sample.games.insert("1", game)
+  sample.targets.insert("1", Private("1", Targets { first: :torus, second: :sphere }))
   sample
 }
 
@@ -44,4 +45,14 @@ test "a game is set up by a tutor who isn't in it, with nothing glued" {
   expect not may_add("tess", :tutor, Game { ..new_game(), second_id: "tess" })
   begun = Game { ..new_game(), board: board_from("a b c d", [straight(0, 2)]) }
   expect not may_add("tess", :tutor, begun)
+}
+
+test "every game has targets, which never change" {
+  (before, user_id) = (state_with(new_game()), each("tess", "ann"))
+  var changed = copy before
+  changed.targets.put("1", Private("1", Targets { first: :klein_bottle, second: :sphere }))
+  expect not is_allowed(user_id, :tutor, before, changed)
+  changed.targets.remove("1")
+  expect not is_allowed(user_id, :tutor, before, changed)
+  expect not is_allowed("tess", :tutor, State {}, changed)
 }

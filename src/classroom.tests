@@ -1,0 +1,37 @@
+// The people that most scenes need, and a short way to set them a game.
+import calls { ExportCall }
+import server/scenarios { TestClient }
+import ../share/board { polygons_from }
+import ../share/surface { Target }
+import ./people { invited }
+import ./setup { Assignment }
+
+// Tess is a tutor, and Ann and Bo are students.
+pub data Classroom {
+  tess: TestClient,
+  ann: TestClient,
+  bo: TestClient,
+  tess_id: Text,
+  ann_id: Text,
+  bo_id: Text,
+}
+
+pub fn Classroom.new() -> Classroom {
+  ((tess, tess_id), (ann, ann_id), (bo, bo_id)) =
+    (invited("Tess", :tutor), invited("Ann"), invited("Bo"))
+  Classroom { tess, ann, bo, tess_id, ann_id, bo_id }
+}
+
+// The call that sets up a game in which Ann moves first.
+pub fn Classroom.setting_up(self, polygons: Str, anns: Target, bos: Target) -> ExportCall<Text> {
+  Server.setup.start(
+    polygons_from(polygons),
+    Assignment { student_id: @ann_id, target: anns },
+    Assignment { student_id: @bo_id, target: bos },
+  )
+}
+
+// Has Tess set up that game, and returns its id.
+pub fn Classroom.game(self, polygons: Str, anns: Target = :torus, bos: Target = :sphere) -> Text {
+  @tess.send(@setting_up(polygons, anns, bos))
+}

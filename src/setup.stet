@@ -1,0 +1,74 @@
+// How a tutor sets up a game.
+import calls
+import server/backend { Staff, Tx }
+import server/members { Member }
+import server/private_rows { Private }
+import ../share/board { Board, Polygon }
+import ../share/setting_out
+import ../share/surface { Target }
+import ./account
+import ./roles { Role }
+import ./state { database, Game, State, Targets }
+
+// Two students may have the same name, so a tutor sees their addresses too.
+pub data Student { key id: Text, name: Text, email: Text }
+
+pub data Assignment { student_id: Text, target: Target }
+
+export query students(_: Staff) -> List<Student> {
+  database.members().list().items.filter(can_play).map(member => Student {
+    id: member.id,
+    name: account.name_of(database.state(), member.id),
+    email: member.name,
+  })
+}
+
+// Returns the new game's id.
+export mutation start(
+  _: Staff,
+  edit db: State,
+  edit tx: Tx,
+  polygons: List<Polygon>,
+  first: Assignment,
+  second: Assignment,
+) -> Text {
+  if setting_out.problem_with(polygons) is some(problem) { fail calls.invalid(problem) }
+  if first.student_id == second.student_id { fail calls.invalid("Choose two different students.") }
+  if first.target == second.target { fail calls.invalid("Give the students different targets.") }
+  check_assignment(tx, polygons, first)
+  check_assignment(tx, polygons, second)
+
+  game = Game {
+    tutor_id: tx.user_id,
+    first_id: first.student_id,
+    second_id: second.student_id,
+    board: Board(polygons),
+    changed_at: tx.now,
+  }
+
+  id = tx.new_id()
+  db.games.insert(id, game)
+  db.targets.insert(id, Private(id, Targets { first: first.target, second: second.target }))
+  id
+}
+
+fn check_assignment(tx: Tx, polygons: [Polygon], assignment: Assignment) {
+  Assignment { student_id, target } = assignment
+  if student_id == tx.user_id {
+    fail calls.invalid("You can't play in a game that you set up.")
+  }
+
+  if not (tx.members.get(student_id) is some(member) and can_play(member)) {
+    fail calls.invalid("One of those people isn't a student who can sign in. Choose another.")
+  }
+
+  if not setting_out.can_make(polygons, target) {
+    fail calls.invalid(
+      "These polygons have too few edges for the target {target.surface().name()}."
+    )
+  }
+}
+
+fn can_play(member: Member) -> Bool {
+  member.role == Role.student.rank() and not member.disabled and not member.invited
+}
