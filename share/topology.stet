@@ -14,7 +14,7 @@ pub data Piece {
   polygons: List<Int>,
   corners: Int,
   edges: Int,
-  free_edges: Int,
+  free_edges: Size,
   boundaries: Int,
   is_one_sided: Bool,
 }

@@ -1,6 +1,9 @@
 // Who may see and do what. Queries and mutations get their rows from these functions, and don't
 // test the user themselves.
+import calls
 import server/backend { User }
+import server/private_rows
+import ../share/surface { Target }
 import ./roles { Role }
 import ./state { Game, State }
 
@@ -10,4 +13,34 @@ fn is_tutor(user: User) -> Bool { user.role >= Role.tutor.rank() }
 pub fn games(db: State, user: User) -> List<(Text, Game)> {
   if is_tutor(user) { return db.games.all().to_list() }
   db.games.all_with_key(it => it.player, user.id).to_list()
+}
+
+// A stranger can't tell a game that isn't theirs from one that doesn't exist.
+pub fn game(db: State, user: User, id: Str) -> Game {
+  claim succeeds
+    == (db.games.row(id) is some(saved)
+      and (user.id == saved.first_id
+        or user.id == saved.second_id
+        or user.role >= Role.tutor.rank()))
+
+  if db.games.get(id) is some(saved) and may_see(user, saved) { return saved }
+  fail calls.not_found("There's no such game among yours.")
+}
+
+fn may_see(user: User, saved: Game) -> Bool { saved.has_player(user.id) or is_tutor(user) }
+
+// The first and the second student's targets, as far as the user may know them.
+pub fn known_targets(db: State, user: User, id: Str) -> (Target?, Target?) {
+  // Until the end, neither student is given the other's, whatever their role.
+  claim if db.games.row(id) is some(saved) and not saved.is_over() {
+    (user.id != saved.second_id or result.0 is none)
+      and (user.id != saved.first_id or result.1 is none)
+  }
+
+  saved = db.games.get(id) else return (none, none)
+  if not may_see(user, saved) { return (none, none) }
+  row = db.targets.get(id) else panic("every game has targets")
+  targets = row.read(private_rows.read_as(id)) else panic("a game owns its targets")
+  if saved.is_over() or not saved.has_player(user.id) { return (targets.first, targets.second) }
+  if user.id == saved.first_id { (targets.first, none) } else { (none, targets.second) }
 }

@@ -1,37 +1,44 @@
 // What the page is told about games.
 import server/backend { User }
-import ../share/board { Board }
+import ../share/game_view { GameView, Player, Secret }
+import ../share/scoring { Status }
+import ../share/topology { Topology }
 import ./access
 import ./account
 import ./state { Game, State }
 
-pub data Player { name: Text, is_me: Bool }
-
-// The first of `players` moves first.
-pub data GameView {
-  key id: Text,
-  tutor: Text,
-  players: List<Player>,
-  board: Board,
-  changed_at: Moment,
-}
-
-// The games that were played in most recently come first.
+// The games that changed most recently come first.
 export query list(user: User, db: State) -> List<GameView> {
   visible = access.games(db, user).sorted_by(((_, game)) => game.changed_at).reversed()
   visible.map(((id, game)) => view_of(db, user, id, game))
 }
 
+export query one(user: User, db: State, id: Text) -> GameView {
+  view_of(db, user, id, access.game(db, user, id))
+}
+
 fn view_of(db: State, user: User, id: Str, game: Game) -> GameView {
+  pieces = Topology(game.board).pieces
+  (first_target, second_target) = access.known_targets(db, user, id)
+  first = first_target.map(target => Secret { target, points: scoring.points(pieces, target) })
+  second = second_target.map(target => Secret { target, points: scoring.points(pieces, target) })
   GameView {
     id,
     tutor: account.name_of(db, game.tutor_id),
-    players: [player(db, user, game.first_id), player(db, user, game.second_id)],
+    players: [player(db, user, game.first_id, first), player(db, user, game.second_id, second)],
     board: game.board,
+    status: status_of(game, first, second),
     changed_at: game.changed_at,
   }
 }
 
-fn player(db: State, user: User, id: Str) -> Player {
-  Player { name: account.name_of(db, id), is_me: id == user.id }
+fn player(db: State, user: User, id: Str, secret: Secret?) -> Player {
+  Player { name: account.name_of(db, id), is_me: id == user.id, secret }
+}
+
+fn status_of(game: Game, first: Secret?, second: Secret?) -> Status {
+  if game.is_stopped { return :stopped }
+  if not game.is_over() { return :to_move(game.board.gluings.size % 2) }
+  (some(firsts), some(seconds)) = (first, second) else panic("the end reveals both targets")
+  scoring.outcome(firsts.points, seconds.points)
 }
