@@ -71,5 +71,5 @@ pub fn Board.glued(self, gluing: Gluing) -> Board? {
 
   if gluing.first == gluing.second { return none }
   if not @is_free(gluing.first) or not @is_free(gluing.second) { return none }
-  Board { polygons: @polygons, gluings: @gluings + [gluing] }
+  Board { polygons: copy @polygons, gluings: copy @gluings + [gluing] }
 }

@@ -15,6 +15,7 @@ pub data GameView {
   board: Board,
   status: Status,
   changed_at: Moment,
+  may_stop: Bool,
 }
 
 pub fn GameView.is_over(self) -> Bool { @status is not :to_move(_) }

@@ -29,6 +29,29 @@ pub fn game(db: State, user: User, id: Str) -> Game {
 
 fn may_see(user: User, saved: Game) -> Bool { saved.has_player(user.id) or is_tutor(user) }
 
+pub fn game_to_move_in(db: State, user: User, id: Str) -> Game {
+  saved = game(db, user, id)
+  if saved.is_over() { fail calls.invalid("This game is over.") }
+  if not saved.has_player(user.id) { fail calls.forbidden("Only its two students can move.") }
+  if user.id != saved.mover_id() { fail calls.forbidden("It isn't your turn.") }
+  saved
+}
+
+// Stopping a game reveals its targets, so a tutor who is playing in it may not.
+pub fn may_stop(user: User, saved: Game) -> Bool {
+  is_tutor(user) and not saved.has_player(user.id) and not saved.is_over()
+}
+
+pub fn game_to_stop(db: State, user: User, id: Str) -> Game {
+  saved = game(db, user, id)
+  if saved.is_over() { fail calls.invalid("This game is already over.") }
+  if not may_stop(user, saved) {
+    fail calls.forbidden("Only a tutor who isn't playing can stop a game.")
+  }
+
+  saved
+}
+
 // The first and the second student's targets, as far as the user may know them.
 pub fn known_targets(db: State, user: User, id: Str) -> (Target?, Target?) {
   // Until the end, neither student is given the other's, whatever their role.

@@ -1,9 +1,13 @@
 import server/access_test { Customer }
 import server/scenarios { anonymous }
 import server/two_worlds
+import ../share/board { reversed, straight }
+import ../share/surface { Target }
 import ./account { joined, signed_in }
+import ./classroom { Classroom }
 import ./main { play }
 import ./people { invited }
+import ./games
 
 // This fails if a user can see or change what's another's, or use what's only for staff. It finds
 // each export by itself. If the app is meant to share
@@ -17,18 +21,48 @@ test "each route keeps users apart" with scenarios {
 }
 
 // The test above lets a `:shared` route send anything. This one plays a scene twice, changing only
-// a secret, and fails if any route then sends an outsider something different. Copy it for each
-// thing that your app hides, such as a private title or a bid.
-test "only staff can tell what a member's email address is" with scenarios {
+// a secret, and fails if any route then sends an outsider something different.
+test "only tutors can tell what a student's email address is" with scenarios {
   set_time_limit(5m)
   two_worlds.run(play, worlds => {
-    (admin, (bo, _)) = (signed_in("admin"), invited("bo"))
+    (admin, room) = (signed_in("admin"), Classroom())
     _ = worlds.secretly_either(
       owner: admin,
-      outsiders: [bo, anonymous()],
-      () => admin.post_call(Server.people.invite("Ann", "ann@example.com", :student)),
-      () => admin.post_call(Server.people.invite("Ann", "amy@example.com", :student)),
+      outsiders: [copy room.bo, anonymous()],
+      () => admin.post_call(Server.people.invite("Cy", "cy@example.com", :student)),
+      () => admin.post_call(Server.people.invite("Cy", "cyril@example.com", :student)),
     )
+
+    for outsider in [copy room.bo, anonymous()] {
+      expect outsider.send(room.setting_up("a b c d", :torus, :sphere)) fails _
+    }
+  })
+}
+
+// The first move closes a sphere, so in one world the opponent has scored, and in the other not.
+test "nothing that a student reads or does tells them their opponent's target" with scenarios {
+  set_time_limit(5m)
+  is_anns_secret = each(true, false)
+  two_worlds.run(play, worlds => {
+    (room, polygons) = (Classroom(), "a b, c d e f")
+    outsider = if is_anns_secret { copy room.bo } else { copy room.ann }
+    [one, other] = [Target.sphere, Target.klein_bottle].map(secret => {
+      if is_anns_secret {
+        room.setting_up(polygons, secret, :torus)
+      } else {
+        room.setting_up(polygons, :torus, secret)
+      }
+    }) else never
+
+    _ = worlds.secretly_either(
+      owner: room.tess,
+      outsiders: [copy outsider],
+      () => room.tess.post_call(one),
+      () => room.tess.post_call(other),
+    )
+
+    expect outsider.send(one) fails e and e.kind is :forbidden
+    room.make_moves(outsider.send(Server.games.list())[0].id, [straight(0, 1), reversed(2, 4)])
   })
 }
 
@@ -41,15 +75,25 @@ const only_for_admins = """
 // This is called for each of two users, on one server. If the test can't make an export work, it
 // prints a line to add here, and a release waits for that.
 fn set_up_users(name: Str) -> Customer {
-  (user, signed_out, admin) = (joined(name), joined("old-{name}"), signed_in("admin"))
+  (signed_out, admin) = (joined("old-{name}"), signed_in("admin"))
   expect signed_out.post("/_calls/sign_out", "").status() == 204
-  ((clerk, _), (leaver, leaver_id)) =
-    (invited("clerk-{name}", :tutor), invited("left-{name}", :tutor))
+  ((tutor, tutor_id), (leaver, leaver_id)) =
+    (invited("tutor-{name}", :tutor), invited("left-{name}", :tutor))
+  admin.send(Server.people.invite("new-{name}", "new-{name}@example.com", :student))
+
+  ((ann, ann_id), (bo, bo_id)) = (invited(name), invited("rival-{name}"))
+  room = Classroom { tess: tutor, ann, bo, tess_id: tutor_id, ann_id, bo_id }
+  for i, target in Target.all {
+    _ = room.game("a b c d, e f g h i j", target, Target.all[(i + 1) % Target.all.size])
+  }
+
+  room.make_moves(room.game("a b c d"), [straight(0, 2), straight(1, 3)])
+  room.make_moves(room.game("a b c d e f g h"), [straight(0, 2), straight(1, 3)])
   Customer {
-    people: [user],
-    staff: [copy admin, copy clerk],  // They may see every user's data.
-    staff_only: ["/_calls/people/*"],
-    refused: [(signed_out, "/_calls/account/my_name"), (clerk, only_for_admins)],
+    people: [ann, bo],
+    staff: [copy admin, copy tutor],  // They may see every user's data.
+    staff_only: ["/_calls/people/*", "/_calls/setup/*", "/_calls/moves/stop"],
+    refused: [(signed_out, "/_calls/account/my_name"), (tutor, only_for_admins)],
     leavers: [(leaver, admin.new_call(Server.people.set_disabled(leaver_id, true)))],
   }
 }

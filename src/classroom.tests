@@ -1,8 +1,9 @@
 // The people that most scenes need, and a short way to set them a game.
 import calls { ExportCall }
 import server/scenarios { TestClient }
-import ../share/board { polygons_from }
+import ../share/board { Gluing, polygons_from }
 import ../share/surface { Target }
+import ./moves
 import ./people { invited }
 import ./setup { Assignment }
 
@@ -34,4 +35,12 @@ pub fn Classroom.setting_up(self, polygons: Str, anns: Target, bos: Target) -> E
 // Has Tess set up that game, and returns its id.
 pub fn Classroom.game(self, polygons: Str, anns: Target = :torus, bos: Target = :sphere) -> Text {
   @tess.send(@setting_up(polygons, anns, bos))
+}
+
+// Plays a game's first moves, with Ann and Bo taking turns.
+pub fn Classroom.make_moves(self, id: Str, gluings: [Gluing]) {
+  for made, gluing in gluings {
+    mover = if made % 2 == 0 { @ann } else { @bo }
+    mover.send(Server.moves.glue(id, made, gluing))
+  }
 }

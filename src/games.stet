@@ -29,6 +29,7 @@ fn view_of(db: State, user: User, id: Str, game: Game) -> GameView {
     board: game.board,
     status: status_of(game, first, second),
     changed_at: game.changed_at,
+    may_stop: access.may_stop(user, game),
   }
 }
 

@@ -26,6 +26,10 @@ pub fn Game.has_player(self, user_id: Str) -> Bool { user_id == @first_id or use
 
 pub fn Game.is_over(self) -> Bool { @is_stopped or @board.is_complete() }
 
+pub fn Game.mover_id(self) -> Text {
+  if @board.gluings.size % 2 == 0 { @first_id } else { @second_id }
+}
+
 pub data GameIndexes { player: store.Index<Text> }
 
 pub GameIndexes is store.Indexes<Text, Game> {
@@ -90,6 +94,31 @@ pub State is saved_state.Stored {
       set_up_by_tutor,
     )
 
+    set_up_stays = games.all_changes(before.games, (_, old_game, new_game) => {
+      was = old_game else return true
+      new_game is some(game) and has_same_set_up(was, game)
+    })
+
+    tx.guard_rule("a game is never removed, and keeps its polygons and people", set_up_stays)
+
+    moves_in_turn = games.all_changes(before.games, (_, old_game, new_game) => {
+      (some(was), some(game)) = (old_game, new_game) else return true
+      game.board.gluings == was.board.gluings or is_move_by(tx.user_id, was, game)
+    })
+
+    tx.guard_rule("a move is one more gluing, by the student whose turn it is", moves_in_turn)
+
+    stopped_by_tutor = games.all_changes(before.games, (_, old_game, new_game) => {
+      (some(was), some(game)) = (old_game, new_game) else return true
+      game.is_stopped == was.is_stopped
+        or (tx.role >= Role.tutor.rank() and not was.has_player(tx.user_id))
+    })
+
+    tx.guard_rule("only a tutor who isn't playing stops a game", stopped_by_tutor)
+
+    ends_are_final = games.all_old_rows(before.games, game => not game.is_over())
+    tx.guard_rule("a game that's over never changes", ends_are_final)
+
     targets_stay = targets.all_old_rows(before.targets, _ => false)
     tx.guard_rule("a game's targets never change", targets_stay)
   }
@@ -98,4 +127,20 @@ pub State is saved_state.Stored {
     has_targets = after.games.all_changes(before.games, (id, _, _) => after.targets.has(id))
     checks.guard_rule("every game has targets", has_targets)
   }
+}
+
+fn has_same_set_up(was: Game, game: Game) -> Bool {
+  game.board.polygons == was.board.polygons
+    and game.tutor_id == was.tutor_id
+    and game.first_id == was.first_id
+    and game.second_id == was.second_id
+}
+
+// This doesn't call `mover_id`, so that a mistake there can't change the rule too.
+fn is_move_by(user_id: Str, was: Game, game: Game) -> Bool {
+  made = was.board.gluings.size
+  is_their_turn = if made % 2 == 0 { user_id == was.first_id } else { user_id == was.second_id }
+  is_their_turn
+    and game.board.gluings.size == made + 1
+    and game.board.gluings[..made] == was.board.gluings
 }

@@ -1,6 +1,6 @@
 // These tests break each rule in `State.rules` on purpose. The mutations never do, so nothing else
 // would notice if a rule were weakened or removed.
-import ../share/board { board_from, straight }
+import ../share/board { Gluing, board_from, reversed, straight }
 
 // Tess has set Ann and Bo a square, and Ann moves first.
 fn new_game() -> Game {
@@ -55,4 +55,48 @@ test "every game has targets, which never change" {
   changed.targets.remove("1")
   expect not is_allowed(user_id, :tutor, before, changed)
   expect not is_allowed("tess", :tutor, State {}, changed)
+}
+
+fn may_change(user_id: Str, role: Role, was: Game, game: Game) -> Bool {
+  is_allowed(user_id, role, state_with(was), state_with(game))
+}
+
+fn played(gluings: [Gluing]) -> Game {
+  Game { ..new_game(), board: board_from("a b c d", gluings) }
+}
+
+test "a game is never removed, and keeps its polygons and people" {
+  game = new_game()
+  changed = each(
+    Game { ..game, board: board_from("a b, c d") },
+    Game { ..game, first_id: "cy" },
+    Game { ..game, second_id: "cy" },
+    Game { ..game, tutor_id: "tom" },
+  )
+  expect not may_change("tess", :tutor, game, changed)
+
+  var removed = state_with(game)
+  removed.games.remove("1")
+  expect not is_allowed("tess", :tutor, state_with(game), removed)
+}
+
+test "a move is one more gluing, by the student whose turn it is" {
+  (one, two) = (played([straight(0, 2)]), played([straight(0, 2), straight(1, 3)]))
+  expect may_change("ann", :student, new_game(), one) and may_change("bo", :student, one, two)
+  expect not may_change(each("bo", "tess"), :tutor, new_game(), one)
+  expect not may_change("ann", :student, each(new_game(), one), two)
+  expect not may_change(each("ann", "bo"), :student, one, new_game())
+  expect not may_change("bo", :student, one, played([reversed(0, 2), straight(1, 3)]))
+}
+
+test "only a tutor who isn't playing stops a game, and then it never changes" {
+  stopped = Game { ..new_game(), is_stopped: true }
+  expect may_change("tom", :tutor, new_game(), stopped)
+  expect not may_change("cy", :student, new_game(), stopped)
+  expect not may_change(each("ann", "bo"), :tutor, new_game(), stopped)
+  expect not may_change("tom", :tutor, stopped, new_game())
+  expect not may_change("ann", :student, stopped, Game {
+    ..played([straight(0, 2)]),
+    is_stopped: true,
+  })
 }
