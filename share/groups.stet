@@ -37,6 +37,8 @@ spec fn agrees_across(links: [Link], values: [Int]) -> Bool {
 
 // The numbers in the group that `leader` leads, given everyone's leader.
 pub fn members(groups: [Int], leader: Int) -> List<Int> {
+  claim every i: Int { result.has(i) == (groups.get(i) == leader) }
+
   var found = List<Int>()
   for i, group in groups {
     if group == leader { found.push(i) }

@@ -53,29 +53,51 @@ pub data Topology {
 
 pub fn Topology.new(board: Board) -> Topology { work_out(board.sides(), board.gluings) }
 
+// Two boards that differ only in their labels have the same pieces, and so give the same points.
+pub proof fn labels_make_no_difference(one: Board, other: Board) {
+  require one.polygons.map(polygon => polygon.size) == other.polygons.map(polygon => polygon.size)
+  require one.gluings == other.gluings
+
+  claim if Topology(one) returns made and Topology(other) returns relabeled { made == relabeled }
+}
+
 fn work_out(sides: [Size], gluings: [Gluing]) -> Topology {
   edges = edges_of(sides)
   free = free_edges(edges, gluings)
   merges = gluings.flat_map(gluing => corner_links(edges, gluing))
-  corner_groups = leaders(edges.size, merges)
-  piece_groups = leaders(sides.size, gluings.map(gluing => polygon_link(edges, gluing)))
-  face_groups = leaders(2 * sides.size, gluings.flat_map(gluing => face_links(edges, gluing)))
-  loop_groups = leaders(edges.size, merges + free.map(edge => (edge.tail, edge.head)))
+  joined = Joined {
+    corners: leaders(edges.size, merges),
+    polygons: leaders(sides.size, gluings.map(gluing => polygon_link(edges, gluing))),
+    faces: leaders(2 * sides.size, gluings.flat_map(gluing => face_links(edges, gluing))),
+    loops: leaders(edges.size, merges + free.map(edge => (edge.tail, edge.head))),
+  }
 
-  pieces = distinct(piece_groups).map(first => {
-    own = edges.filter(edge => piece_groups[edge.polygon] == first)
-    own_free = free.filter(edge => piece_groups[edge.polygon] == first)
-    Piece {
-      polygons: members(piece_groups, first),
-      corners: distinct(own.map(edge => corner_groups[edge.tail])).size,
-      edges: own_free.size + (own.size - own_free.size) / 2,
-      free_edges: own_free.size,
-      boundaries: distinct(own_free.map(edge => loop_groups[edge.tail])).size,
-      is_one_sided: face_groups[front(first)] == face_groups[back(first)],
-    }
-  })
+  pieces = distinct(joined.polygons).map(leader => piece_led_by(leader, edges, free, joined))
+  Topology { edges, corner_groups: joined.corners, piece_groups: joined.polygons, pieces }
+}
 
-  Topology { edges, corner_groups, piece_groups, pieces }
+// Each of these has a leader for each thing. `loops` groups the corners along each boundary.
+data Joined { corners: List<Int>, polygons: List<Int>, faces: List<Int>, loops: List<Int> }
+
+fn piece_led_by(leader: Int, edges: [Edge], free: [Edge], joined: Joined) -> Piece {
+  // A piece has the polygons of one connected group, and no others.
+  claim every polygon, group in joined.polygons {
+    result.polygons.has(polygon) == (group == leader)
+  }
+
+  // It counts as closed just when none of the free edges is on one of its polygons.
+  claim (result.free_edges == 0) == every edge in free { not result.polygons.has(edge.polygon) }
+
+  own = edges.filter(edge => joined.polygons[edge.polygon] == leader)
+  own_free = free.filter(edge => joined.polygons[edge.polygon] == leader)
+  Piece {
+    polygons: members(joined.polygons, leader),
+    corners: distinct(own.map(edge => joined.corners[edge.tail])).size,
+    edges: own_free.size + (own.size - own_free.size) / 2,
+    free_edges: own_free.size,
+    boundaries: distinct(own_free.map(edge => joined.loops[edge.tail])).size,
+    is_one_sided: joined.faces[front(leader)] == joined.faces[back(leader)],
+  }
 }
 
 fn edges_of(sides: [Size]) -> List<Edge> {
@@ -91,6 +113,11 @@ fn edges_of(sides: [Size]) -> List<Edge> {
 }
 
 fn free_edges(edges: [Edge], gluings: [Gluing]) -> List<Edge> {
+  claim every edge in edges {
+    result.has(edge)
+      == every gluing in gluings { gluing.first != edge.tail and gluing.second != edge.tail }
+  }
+
   edges.filter(edge => not gluings.any(gluing => gluing.has(edge.tail)))
 }
 

@@ -37,18 +37,19 @@ pub fn game_to_move_in(db: State, user: User, id: Str) -> Game {
   saved
 }
 
-// Stopping a game reveals its targets, so a tutor who is playing in it may not.
-pub fn may_stop(user: User, saved: Game) -> Bool {
-  is_tutor(user) and not saved.has_player(user.id) and not saved.is_over()
-}
+// A student may be made a tutor in the middle of a game. In that game they're still just a player,
+// since a tutor could read their opponent's target, or reveal it by stopping the game.
+fn supervises(user: User, saved: Game) -> Bool { is_tutor(user) and not saved.has_player(user.id) }
+
+pub fn may_stop(user: User, saved: Game) -> Bool { supervises(user, saved) and not saved.is_over() }
 
 pub fn game_to_stop(db: State, user: User, id: Str) -> Game {
   saved = game(db, user, id)
-  if saved.is_over() { fail calls.invalid("This game is already over.") }
-  if not may_stop(user, saved) {
+  if not supervises(user, saved) {
     fail calls.forbidden("Only a tutor who isn't playing can stop a game.")
   }
 
+  if saved.is_over() { fail calls.invalid("This game is already over.") }
   saved
 }
 
@@ -64,6 +65,6 @@ pub fn known_targets(db: State, user: User, id: Str) -> (Target?, Target?) {
   if not may_see(user, saved) { return (none, none) }
   row = db.targets.get(id) else panic("every game has targets")
   targets = row.read(private_rows.read_as(id)) else panic("a game owns its targets")
-  if saved.is_over() or not saved.has_player(user.id) { return (targets.first, targets.second) }
+  if saved.is_over() or supervises(user, saved) { return (targets.first, targets.second) }
   if user.id == saved.first_id { (targets.first, none) } else { (none, targets.second) }
 }

@@ -1,6 +1,6 @@
 // The two things that change a game: a student's move, and a tutor's stopping it.
 import calls
-import server/backend { Staff, Tx, User }
+import server/backend { Tx, User }
 import ../share/board { Gluing }
 import ./access
 import ./state { State }
@@ -25,8 +25,8 @@ export mutation glue(
   db.games.put(id, game)
 }
 
-export mutation stop(staff: Staff, edit db: State, edit tx: Tx, id: Text) {
-  var game = access.game_to_stop(db, User.of_staff(staff), id)
+export mutation stop(user: User, edit db: State, edit tx: Tx, id: Text) {
+  var game = access.game_to_stop(db, user, id)
   game.is_stopped = true
   game.changed_at = tx.now
   db.games.put(id, game)

@@ -89,24 +89,29 @@ pub State is saved_state.Stored {
         and game.board.gluings.is_empty()
     })
 
-    tx.guard_rule(
+    kept_set_up_by_tutor = tx.keeps_rule(
       "a game is set up by a tutor who isn't in it, with nothing glued",
       set_up_by_tutor,
     )
+    proved require kept_set_up_by_tutor
 
     set_up_stays = games.all_changes(before.games, (_, old_game, new_game) => {
       was = old_game else return true
       new_game is some(game) and has_same_set_up(was, game)
     })
 
-    tx.guard_rule("a game is never removed, and keeps its polygons and people", set_up_stays)
+    kept_set_up_stays =
+      tx.keeps_rule("a game is never removed, and keeps its polygons and people", set_up_stays)
+    proved require kept_set_up_stays
 
     moves_in_turn = games.all_changes(before.games, (_, old_game, new_game) => {
       (some(was), some(game)) = (old_game, new_game) else return true
       game.board.gluings == was.board.gluings or is_move_by(tx.user_id, was, game)
     })
 
-    tx.guard_rule("a move is one more gluing, by the student whose turn it is", moves_in_turn)
+    kept_moves_in_turn =
+      tx.keeps_rule("a move is one more gluing, by the student whose turn it is", moves_in_turn)
+    proved require kept_moves_in_turn
 
     stopped_by_tutor = games.all_changes(before.games, (_, old_game, new_game) => {
       (some(was), some(game)) = (old_game, new_game) else return true
@@ -114,18 +119,27 @@ pub State is saved_state.Stored {
         or (tx.role >= Role.tutor.rank() and not was.has_player(tx.user_id))
     })
 
-    tx.guard_rule("only a tutor who isn't playing stops a game", stopped_by_tutor)
+    kept_stopped_by_tutor =
+      tx.keeps_rule("only a tutor who isn't playing stops a game", stopped_by_tutor)
+    proved require kept_stopped_by_tutor
 
     ends_are_final = games.all_old_rows(before.games, game => not game.is_over())
-    tx.guard_rule("a game that's over never changes", ends_are_final)
+    kept_ends_are_final = tx.keeps_rule("a game that's over never changes", ends_are_final)
+    proved require kept_ends_are_final
 
     targets_stay = targets.all_old_rows(before.targets, _ => false)
-    tx.guard_rule("a game's targets never change", targets_stay)
+    kept_targets_stay = tx.keeps_rule("a game's targets never change", targets_stay)
+    proved require kept_targets_stay
   }
 
   fn invariants(before: State, after: State, edit checks: saved_state.Checks) {
-    has_targets = after.games.all_changes(before.games, (id, _, _) => after.targets.has(id))
-    checks.guard_rule("every game has targets", has_targets)
+    // Only a new game is tested, since the rules never let its targets be removed.
+    has_targets = after.games.all_changes(before.games, (id, was, _) => {
+      was is not none or after.targets.has(id)
+    })
+
+    kept_has_targets = checks.keeps_rule("every game has targets", has_targets)
+    proved require kept_has_targets
   }
 }
 
