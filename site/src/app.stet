@@ -6,6 +6,7 @@ import ./layout { Lobby }
 import ./account_screen
 import ./games_screen
 import ./people_screen
+import ./practice_screen
 import ./reset_screens
 import ./sign_in { SignInForm }
 

@@ -37,6 +37,9 @@ pub view Shell(children: view()) in Layout {
         <a href="/" aria-current={if @section == "games" { "page" }}>
           <Icon name={icons.swords}/>"Games"
         </a>
+        <a href="/practice" aria-current={if @section == "practice" { "page" }}>
+          <Icon name={icons.shapes}/>"Practice"
+        </a>
         if @is_tutor {
           <a href="/people" aria-current={if @section == "people" { "page" }}>
             <Icon name={icons.users}/>"People"

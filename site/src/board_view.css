@@ -1,0 +1,46 @@
+.board {
+  --polygon-width: 15rem;
+  display: flex;
+  flex-wrap: wrap;
+  justify-content: center;
+  padding: 0 0.5rem 1rem;
+  border: 1px solid var(--border);
+  border-radius: var(--radius);
+  background: radial-gradient(var(--border) 1px, transparent 1.2px) center / 18px 18px, var(--card);
+}
+.board[data-polygons="1"], .board[data-polygons="2"] { --polygon-width: 20rem }
+.board[data-polygons="4"] { --polygon-width: 17rem }
+figure { width: var(--polygon-width); max-width: 100%; margin: 0 }
+svg { display: block; width: 100%; overflow: visible; user-select: none }
+text { text-anchor: middle; dominant-baseline: central }
+.word { font: italic 1.05rem var(--font-math); text-align: center; color: var(--muted-foreground) }
+
+.face { fill: light-dark(oklch(0.95 0.05 var(--hue)), oklch(0.32 0.04 var(--hue))); transition: fill 0.4s }
+.numeral { font: 22px var(--font-math); fill: var(--muted-foreground) }
+
+.edge { color: var(--foreground) }
+.edge.picked { color: var(--primary-text) }
+.edge.glued { color: light-dark(oklch(0.53 0.17 var(--hue)), oklch(0.78 0.14 var(--hue))) }
+.line, .halo, .handle { fill: none; stroke: currentColor; stroke-linecap: round }
+.line { stroke-width: 1.6 }
+.glued .line, .picked .line { stroke-width: 4 }
+.halo { stroke-width: 16; opacity: 0; transition: opacity 0.15s }
+.latest .halo { opacity: 0.15 }
+.picked .halo, .edge:has(.handle:hover) .halo { opacity: 0.25 }
+.edge:has(.handle:focus-visible) .halo { opacity: 0.5 }
+.picked.glued .line { stroke-dasharray: 1 7 }
+.arrow { fill: currentColor }
+.label { font: italic 20px var(--font-math); fill: currentColor }
+.partner { font-size: 12px }
+.handle { stroke: transparent; stroke-width: 32; cursor: pointer; outline: none }
+
+.corner circle { fill: var(--card); stroke: var(--foreground); stroke-width: 1.2; transition: fill 0.3s }
+.corner text { font: 600 10.5px var(--font-sans); fill: var(--foreground); cursor: default }
+.corner.merged circle { fill: var(--foreground) }
+.corner.merged text { fill: var(--card) }
+.corner.pointed circle { fill: var(--primary); stroke: var(--primary); stroke-width: 7 }
+.corner.pointed text { fill: var(--primary-foreground) }
+
+@media (max-width: 40rem) {
+  .board:not([data-polygons="1"]) { --polygon-width: 50%; padding-inline: 0 }
+}

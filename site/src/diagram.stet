@@ -1,0 +1,71 @@
+// What to write on a board's polygons: their names, their arrows and their corners' numbers.
+import ../../share/board { Board, Gluing }
+import ../../share/topology { Piece, Topology }
+
+// One side of a gluing. The two sides' arrows show which ends meet. `letter` is what both are
+// called in an edge word.
+pub data Seam { move: Int, partner: Text, letter: Text, is_backward: Bool }
+
+// `corner` is the number on the corner where the edge starts. Merged corners share one.
+pub data MarkedEdge { number: Size, label: Text, seam: Seam?, corner: Int, is_corner_merged: Bool }
+
+// Polygons in one piece have the same `piece`.
+pub data Diagram { name: Text, piece: Int, edges: List<MarkedEdge> }
+
+const numerals: List<Text> = ["I", "II", "III", "IV", "V", "VI"]
+
+pub fn diagrams(board: Board) -> List<Diagram> {
+  (made, labels) = (Topology(board), labels_of(board))
+  var drawn = List.filled_by(board.polygons.size, i => {
+    Diagram { name: numerals[i], piece: made.piece_groups[i], edges: [] }
+  })
+
+  for number, edge in made.edges {
+    corner = made.corner_groups[edge.tail]
+    drawn[edge.polygon].edges.push(MarkedEdge {
+      number,
+      label: labels[number],
+      seam: seam_at(number, board.gluings, labels),
+      corner: corner + 1,
+      is_corner_merged: made.corner_groups.count(other => other == corner) > 1,
+    })
+  }
+
+  drawn
+}
+
+fn seam_at(edge: Int, gluings: [Gluing], labels: [Text]) -> Seam? {
+  position = try gluings.find_where(gluing => gluing.has(edge))
+  Gluing { first, second, twist } = gluings[position]
+  Seam {
+    move: position + 1,
+    partner: labels[if edge == first { second } else { first }],
+    letter: labels[min(first, second)],
+    is_backward: twist == :straight and edge == max(first, second),
+  }
+}
+
+// Every edge's label, by its number.
+pub fn labels_of(board: Board) -> List<Text> {
+  board.polygons.flat_map(polygon => polygon.map(label => Text(label)))
+}
+
+// The polygon as a textbook would write it, such as "a b a⁻¹ b⁻¹".
+pub fn Diagram.word(self) -> Text { @edges.map(edge => edge.letter()).join(" ") }
+
+fn MarkedEdge.letter(self) -> Text {
+  seam = @seam else return @label
+  if seam.is_backward { "{seam.letter}⁻¹" } else { seam.letter }
+}
+
+pub fn polygon_names(piece: Piece) -> Text { piece.polygons.map(i => copy numerals[i]).join(" + ") }
+
+// Turning by about the golden angle keeps each move's color far from those just before it.
+pub fn move_hue(move: Int) -> Int { (move * 137 + 250) % 360 }
+
+pub fn piece_hue(leader: Int) -> Int { (leader * 125 + 85) % 360 }
+
+// Writes a negative number with a real minus sign.
+pub fn signed(number: Int) -> Text {
+  if number < 0 { "−{-number}" } else { "{number}" }
+}
