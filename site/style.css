@@ -6,6 +6,7 @@
 :root {
   --font-math: "STIX Two Text", Cambria, "Iowan Old Style", Georgia, serif;
   --font-heading: var(--font-math);
+  --font-size: 15px;
   --radius: 0.7rem;
 }
 

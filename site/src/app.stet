@@ -5,6 +5,7 @@ import site
 import ./layout { Lobby }
 import ./account_screen
 import ./games_screen
+import ./guide_screen
 import ./people_screen
 import ./practice_screen
 import ./reset_screens

@@ -13,7 +13,7 @@
 figure { width: var(--polygon-width); max-width: 100%; margin: 0 }
 svg { display: block; width: 100%; overflow: visible; user-select: none }
 text { text-anchor: middle; dominant-baseline: central }
-.word { font: italic 1.05rem var(--font-math); text-align: center; color: var(--muted-foreground) }
+.word { font: italic 1.05rem var(--font-math); word-spacing: 0.2em; text-align: center; color: var(--muted-foreground) }
 
 .face { fill: light-dark(oklch(0.95 0.05 var(--hue)), oklch(0.32 0.04 var(--hue))); transition: fill 0.4s }
 .numeral { font: 22px var(--font-math); fill: var(--muted-foreground) }
@@ -25,7 +25,7 @@ text { text-anchor: middle; dominant-baseline: central }
 .line { stroke-width: 1.6 }
 .glued .line, .picked .line { stroke-width: 4 }
 .halo { stroke-width: 16; opacity: 0; transition: opacity 0.15s }
-.latest .halo { opacity: 0.15 }
+.lit .halo { opacity: 0.15 }
 .picked .halo, .edge:has(.handle:hover) .halo { opacity: 0.25 }
 .edge:has(.handle:focus-visible) .halo { opacity: 0.5 }
 .picked.glued .line { stroke-dasharray: 1 7 }

@@ -3,8 +3,14 @@ import ../../share/board { Board }
 import ./diagram { MarkedEdge, diagrams, move_hue, piece_hue }
 import ./geometry { Side }
 
-// `pickable` and `picked` are edges' numbers.
-pub view BoardView(board: Board, pickable: [Size] = [], picked: [Size] = [], on.pick: Size) {
+// `pickable` and `picked` are edges' numbers. `lit_move` is a move to highlight, counting from 1.
+pub view BoardView(
+  board: Board,
+  pickable: [Size] = [],
+  picked: [Size] = [],
+  lit_move: Int = 0,
+  on.pick: Size,
+) {
   live drawn = diagrams(board)
   var pointed_corner: Int? = none
 
@@ -19,7 +25,7 @@ pub view BoardView(board: Board, pickable: [Size] = [], picked: [Size] = [], on.
             <EdgeView
               edge={edge}
               side={geometry.side(place, count)}
-              is_latest={edge.seam?.move == board.gluings.size}
+              is_lit={edge.seam?.move == lit_move}
               is_pickable={pickable.has(edge.number)}
               is_picked={picked.has(edge.number)}
               on.pick={on.pick(edge.number)}
@@ -48,7 +54,7 @@ pub view BoardView(board: Board, pickable: [Size] = [], picked: [Size] = [], on.
 view EdgeView(
   edge: MarkedEdge,
   side: Side,
-  is_latest: Bool,
+  is_lit: Bool,
   is_pickable: Bool,
   is_picked: Bool,
   on.pick,
@@ -56,7 +62,7 @@ view EdgeView(
   <g
     class="edge"
     class.glued={edge.seam is not none}
-    class.latest={is_latest}
+    class.lit={is_lit}
     class.picked={is_picked}
     style.--hue={move_hue(edge.seam?.move else 0)}
   >

@@ -1,5 +1,6 @@
 // What to write on a board's polygons: their names, their arrows and their corners' numbers.
 import ../../share/board { Board, Gluing }
+import ../../share/surface { Surface }
 import ../../share/topology { Piece, Topology }
 
 // One side of a gluing. The two sides' arrows show which ends meet. `letter` is what both are
@@ -61,11 +62,19 @@ fn MarkedEdge.letter(self) -> Text {
 pub fn polygon_names(piece: Piece) -> Text { piece.polygons.map(i => copy numerals[i]).join(" + ") }
 
 // Turning by about the golden angle keeps each move's color far from those just before it.
-pub fn move_hue(move: Int) -> Int { (move * 137 + 250) % 360 }
+pub fn move_hue(move: Int) -> Int { (move * 137 + 113) % 360 }
 
 pub fn piece_hue(leader: Int) -> Int { (leader * 125 + 85) % 360 }
 
 // Writes a negative number with a real minus sign.
 pub fn signed(number: Int) -> Text {
   if number < 0 { "−{-number}" } else { "{number}" }
+}
+
+pub fn sidedness(is_one_sided: Bool) -> Text {
+  if is_one_sided { "One-sided" } else { "Two-sided" }
+}
+
+pub fn describe(surface: Surface) -> Text {
+  "{sidedness(surface.is_one_sided)}, χ = {signed(surface.euler)}"
 }

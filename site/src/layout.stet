@@ -40,6 +40,9 @@ pub view Shell(children: view()) in Layout {
         <a href="/practice" aria-current={if @section == "practice" { "page" }}>
           <Icon name={icons.shapes}/>"Practice"
         </a>
+        <a href="/guide" aria-current={if @section == "guide" { "page" }}>
+          <Icon name={icons.book_open}/>"Guide"
+        </a>
         if @is_tutor {
           <a href="/people" aria-current={if @section == "people" { "page" }}>
             <Icon name={icons.users}/>"People"

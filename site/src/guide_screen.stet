@@ -1,0 +1,94 @@
+// The rules of the game, and one way to make each target.
+import ../../share/board { Board, Gluing, Polygon, Twist }
+import ../../share/surface { Target }
+import ./board_view { BoardView }
+import ./diagram { describe }
+import ./layout { Shell }
+import ./sketches { SurfaceSketch }
+
+view GuideScreen() at "/guide" in Shell {
+  <title>"Guide"</title>
+  <h1>"How to play"</h1>
+  <ol class="rules">
+    <li>
+      <h3>"Keep your target secret"</h3>
+      "Your tutor gives you and your opponent a surface each. They're different, and neither of you learns the other's until the end."
+    </li>
+    <li>
+      <h3>"Glue two free edges"</h3>
+      "Take turns. Straight joins the edges with no twist, and reversed turns one over first. Each edge is glued only once."
+    </li>
+    <li>
+      <h3>"Close your surface"</h3>
+      "Each piece that has no free edges and is your target gives you a point, whoever closed it. When no edge is free, most points wins."
+    </li>
+  </ol>
+
+  <section>
+    <h2>"Reading the board"</h2>
+    <div class="examples">
+      <div class="stack">
+        <p>
+          "Glued edges share a color, and meet so that their arrows point the same way. The small letter names an edge's partner."
+        </p>
+        <p>
+          "Corners that have merged are filled in, and share a number. They count as one corner, and a glued pair as one edge."
+        </p>
+        <p>
+          "Corners − edges + faces is the Euler characteristic, χ. That, and whether it's one-sided, names any closed piece."
+        </p>
+      </div>
+      <article class="stack">
+        <BoardView board={example(4, [(1, 3, :straight)])}/>
+        <p><strong>"Straight"</strong>" makes a cylinder, which has two sides."</p>
+      </article>
+      <article class="stack">
+        <BoardView board={example(4, [(1, 3, :reversed)])}/>
+        <p><strong>"Reversed"</strong>" makes a Möbius band, which has one."</p>
+      </article>
+    </div>
+  </section>
+
+  <section>
+    <h2>"The targets"</h2>
+    <div class="examples targets">
+      for target in Target.all { <TargetCard target={target}/> }
+    </div>
+  </section>
+}
+
+view TargetCard(target: Target) {
+  <article class="stack">
+    <div class="row">
+      <SurfaceSketch surface={target.surface()}/>
+      <hgroup>
+        <h3>{target.surface().name()}</h3>
+        <p>{describe(target.surface())}</p>
+      </hgroup>
+    </div>
+    <BoardView board={recipe(target)}/>
+  </article>
+}
+
+fn recipe(target: Target) -> Board {
+  match target {
+    :sphere => example(4, [(0, 1, :straight), (2, 3, :straight)])
+    :torus => example(4, [(0, 2, :straight), (1, 3, :straight)])
+    :double_torus =>
+      example(8, [(0, 2, :straight), (1, 3, :straight), (4, 6, :straight), (5, 7, :straight)])
+    :projective_plane => example(4, [(0, 2, :reversed), (1, 3, :reversed)])
+    :klein_bottle => example(4, [(0, 2, :straight), (1, 3, :reversed)])
+    :dyck_surface => example(6, [(0, 1, :reversed), (2, 3, :reversed), (4, 5, :reversed)])
+  }
+}
+
+const octagon: Polygon = ["a", "b", "c", "d", "e", "f", "g", "h"]
+
+fn example(sides: Size, gluings: [(Size, Size, Twist)]) -> Board {
+  var board = Board([Polygon.of(copy octagon[..sides]) else panic("that's enough sides")])
+  for (first, second, twist) in gluings {
+    board = board.glued(Gluing { first, second, twist }) else panic("an example glues free edges")
+  }
+
+  board
+}
