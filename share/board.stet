@@ -73,3 +73,14 @@ pub fn Board.glued(self, gluing: Gluing) -> Board? {
   if not @is_free(gluing.first) or not @is_free(gluing.second) { return none }
   Board { polygons: copy @polygons, gluings: copy @gluings + [gluing] }
 }
+
+pub fn Board.free_edges(self) -> List<Size> {
+  List.filled_by(@edge_count(), edge => Size(edge)).filter(edge => @is_free(edge))
+}
+
+// The board as it was after this many moves.
+pub fn Board.after(self, moves: Size) -> Board {
+  require moves <= @gluings.size
+
+  Board { polygons: copy @polygons, gluings: copy @gluings[..moves] }
+}

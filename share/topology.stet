@@ -53,6 +53,13 @@ pub data Topology {
 
 pub fn Topology.new(board: Board) -> Topology { work_out(board.sides(), board.gluings) }
 
+pub fn piece_with_edge(board: Board, edge: Size) -> Piece {
+  made = Topology(board)
+  polygon = made.edges[edge].polygon
+  made.pieces.first_where(piece => piece.polygons.has(polygon))
+    else panic("every polygon is in a piece")
+}
+
 // Two boards that differ only in their labels have the same pieces, and so give the same points.
 pub proof fn labels_make_no_difference(one: Board, other: Board) {
   require one.polygons.map(polygon => polygon.size) == other.polygons.map(polygon => polygon.size)

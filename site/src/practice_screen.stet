@@ -1,10 +1,36 @@
 // A board to try gluings on alone. Nothing here is sent to the server.
-import ../../share/board { Board }
-import ./board_view { BoardView }
+import icons { Icon }
+import ../../share/board { Board, Polygon }
 import ./layout { Shell }
+import ./workbench { Workbench }
 
 view PracticeScreen() at "/practice" in Shell {
   <title>"Practice"</title>
-  <h1>"Practice"</h1>
-  <BoardView board={Board([["a", "b", "c", "d"]])}/>
+  <header>
+    <hgroup>
+      <h1>"Practice"</h1>
+      <p>"Try any gluing, and take it back. Nobody else sees this board."</p>
+    </hgroup>
+  </header>
+  <PracticeBoard polygons={[["a", "b", "c", "d"]]}/>
+}
+
+view PracticeBoard(polygons: List<Polygon>) {
+  var board = Board(polygons)
+
+  <Workbench
+    board={@board}
+    may_move={not @board.is_complete()}
+    on.glue={@board = @board.glued(value) else panic("only free edges can be picked")}
+  >
+    made = @board.gluings.size
+    <div class="row">
+      <button disabled={made == 0} on.click={@board = @board.after(made - 1)}>
+        <Icon name={icons.undo_2}/>"Undo"
+      </button>
+      <button class="ghost" disabled={made == 0} on.click={@board = @board.after(0)}>
+        "Start over"
+      </button>
+    </div>
+  </Workbench>
 }

@@ -1,0 +1,63 @@
+// The practice screen, which also tests the board and the pieces that a game shows.
+import test_tabs { BrowserTab, css }
+import server/scenarios
+import ./account { joined }
+import ./main { play }
+
+with scenarios, test_tabs
+
+// `choice` is a button's name, as in "Straight: Cylinder".
+pub fn glue_by_hand(tab: BrowserTab, first: Str, second: Str, choice: Str) {
+  tab.click("Edge {first}")
+  tab.click("Edge {second}")
+  tab.click(choice)
+  tab.click("Glue {first} to {second}")
+}
+
+test "a square becomes a Klein bottle, with the right corners, arrows and sum at each step" {
+  play(() => {
+    tab = joined("ann").open_tab("/practice")
+    expect tab.texts(css(".corner")) == ["1", "2", "3", "4"]
+    expect tab.texts(css(".sum")) == ["4 corners − 4 edges + 1 face = 1"]
+
+    glue_by_hand(tab, "a", "c", "Straight: Cylinder")
+    expect tab.texts(css(".corner")) == ["1", "2", "2", "1"]
+    expect tab.texts(css(".sum")) == ["2 corners − 3 edges + 1 face = 0"]
+    expect tab.texts(css(".piece .badge")) == ["Two-sided", "2 free edges"]
+    expect not tab.is_visible("Edge a") and not tab.is_visible("Edge c")
+
+    glue_by_hand(tab, "d", "b", "Reversed: Klein bottle")
+    expect tab.texts(css(".corner.merged")) == ["1", "1", "1", "1"]
+    expect tab.texts(css(".sum")) == ["1 corner − 2 edges + 1 face = 0"]
+    expect tab.texts(css(".piece .badge")) == ["One-sided", "Closed"]
+    expect tab.texts(css(".label")) == ["ac", "bd", "ca", "db"]
+    expect tab.texts(css(".word")) == ["a b a⁻¹ b"]
+
+    // The top and the bottom point right, the right side down, and the left side up.
+    for edge, heading in [0, 90, 0, 270] {
+      arrow = css(".edge:nth-of-type({edge + 1}) .arrow")
+      expect tab.attribute(arrow, "transform") == "rotate({heading})"
+    }
+  })
+}
+
+test "a pick can be changed or cleared, and a move undone" {
+  play(() => {
+    tab = joined("ann").open_tab("/practice")
+    for label in ["a", "c", "b"] { tab.press_in("Edge {label}", "enter") }
+    tab.click("Reversed: Möbius band")
+    expect tab.is_visible("Glue a to b") and tab.texts(css(".piece .name")) == ["Möbius band"]
+    tab.click("Edge a")
+    expect tab.is_visible("Now pick the edge to glue to b.")
+    tab.click("Edge d")
+    tab.click("Clear")
+    expect tab.texts(css(".piece .name")) == ["Disc"] and tab.is_disabled("Undo")
+
+    glue_by_hand(tab, "a", "c", "Straight: Cylinder")
+    glue_by_hand(tab, "b", "d", "Straight: Torus")
+    tab.click("Undo")
+    expect tab.texts(css(".piece .name")) == ["Cylinder"]
+    tab.click("Start over")
+    expect tab.texts(css(".word")) == ["a b c d"]
+  })
+}
