@@ -34,7 +34,7 @@ The brief leaves these open. Each has the answer that the app uses today.
 ## Other rules
 - A game has 1 to 6 polygons of 2 to 10 edges. The edges have to come to an even number, so that
   they can all be glued.
-- A label has 1 to 3 characters and no spaces. No two edges share one, and `a` isn't `A`.
+- A label has 1 to 3 characters, with no spaces or commas. No two edges share one, and `a` isn't `A`.
 - A target that can't be made from the polygons is refused. One that can be made may still be easy
   to block: nothing checks that a game is fair.
 - Only students whose accounts aren't disabled, and who have accepted any invitation, can be given

@@ -10,8 +10,8 @@ pub const min_sides = 2
 pub const max_sides = 10
 
 pub type Label = Text
-  where 1 <= it.char_count() <= 3 and not it.chars.any(char => char.is_space()),
-    "A label has 1 to 3 characters, and no spaces."
+  where 1 <= it.char_count() <= 3 and not it.chars.any(char => char.is_space() or char == ','),
+    "A label has 1 to 3 characters, and no spaces or commas."
 
 // The labels of a polygon's edges, clockwise.
 pub type Polygon = List<Label>

@@ -61,3 +61,34 @@ test "a pick can be changed or cleared, and a move undone" {
     expect tab.texts(css(".word")) == ["a b c d"]
   })
 }
+
+test "polygons that are glued together are listed as one piece" {
+  play(() => {
+    tab = joined("ann").open_tab("/practice")
+    tab.click("Three squares")
+    glue_by_hand(tab, "j", "a", "Reversed: Disc")
+    glue_by_hand(tab, "e", "g", "Reversed: Möbius band")
+    expect tab.texts(css(".piece .polygons")) == ["I + III", "II"]
+    expect tab.texts(css(".sum"))
+      == ["6 corners − 7 edges + 2 faces = 1", "2 corners − 3 edges + 1 face = 0"]
+    expect tab.texts(css(".piece .badge"))
+      == ["Two-sided", "6 free edges", "One-sided", "2 free edges"]
+  })
+}
+
+test "someone sets out their own polygons, and is told what's wrong with them" {
+  play(() => {
+    tab = joined("ann").open_tab("/practice")
+    tab.click("Set out your own polygons")
+    tab.click("Add an edge to polygon 1")
+    expect tab.is_visible("With 5 edges, one would be left over. Add or remove an edge.")
+    tab.click("Add a polygon")
+    tab.click("Remove an edge from polygon 2")
+    expect tab.texts(css(".word")) == ["a b c d e", "f g h"]
+    tab.type("Labels of polygon 2", "wxyz")
+    expect tab.is_visible("“wxyz” is too long. A label has 1 to 3 characters.")
+    tab.type("Labels of polygon 2", "w, x, y, z")
+    tab.click("Remove polygon 1")
+    expect tab.texts(css(".word")) == ["w x y z"]
+  })
+}

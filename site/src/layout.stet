@@ -2,6 +2,7 @@
 import avatar { Avatar }
 import icons { Icon }
 import router
+import widgets/tooltips
 import ../../src/account
 import ./sign_in { SignInAgain }
 
@@ -53,20 +54,22 @@ pub view Shell(children: view()) in Layout {
         <a class="row account" href="/account" aria-label="Your account">
           <Avatar name={@name}/><span class="wide-only">{@name}</span>
         </a>
-        <button
-          class="ghost icon"
-          aria-label="Sign out"
-          title="Sign out"
-          on.click={Server.sign_out("/")}
-        >
+        <IconButton label="Sign out" on.click={Server.sign_out("/")}>
           <Icon name={icons.log_out}/>
-        </button>
+        </IconButton>
       </div>
     </header>
     <main class="flow" class.narrow={@section == "account"}>children()</main>
   </div>
+  <tooltips.Tooltips/>
 }
 
 // An input and its label. If what's typed is refused, Stet puts the reason after the label, inside
 // the div.
 pub view Field(label: Str, ...input) {<div><label>{label} <input .../></label></div>}
+
+pub view IconButton(label: Str, children: view(), ...button) {
+  <button type="button" class="ghost icon" aria-label={label} data-tip={label} ...>
+    children()
+  </button>
+}

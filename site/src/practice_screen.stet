@@ -2,17 +2,29 @@
 import icons { Icon }
 import ../../share/board { Board, Polygon }
 import ./layout { Shell }
+import ./polygon_editor { PolygonEditor, PresetButtons }
+import ./polygon_text { lines_in, read_lines }
 import ./workbench { Workbench }
 
-view PracticeScreen() at "/practice" in Shell {
+view PracticeScreen(polygons: Text = "a b c d") at "/practice" in Shell {
+  var lines = lines_in(polygons)
+
   <title>"Practice"</title>
   <header>
     <hgroup>
       <h1>"Practice"</h1>
       <p>"Try any gluing, and take it back. Nobody else sees this board."</p>
     </hgroup>
+    <PresetButtons lines={edit @lines}/>
   </header>
-  <PracticeBoard polygons={[["a", "b", "c", "d"]]}/>
+  <details>
+    <summary>"Set out your own polygons"</summary>
+    <PolygonEditor lines={edit @lines}/>
+  </details>
+  match read_lines(@lines) {
+    :ready(chosen) => <PracticeBoard polygons={chosen} key={polygon_text.for_address(chosen)}/>
+    :wrong(problem) => <p class="empty" role="status">{problem}</p>
+  }
 }
 
 view PracticeBoard(polygons: List<Polygon>) {

@@ -1,0 +1,78 @@
+// Fields for setting out polygons, with a line of labels for each.
+import icons { Icon }
+import ../../share/board { max_polygons, max_sides, min_sides }
+import ./layout { IconButton }
+import ./polygon_text { Preset, lines_in, spare_labels, words_in }
+
+pub view PresetButtons(edit lines: List<Text>) {
+  <div class="row presets" role="group" aria-label="Ready-made polygons">
+    for preset in Preset.all {
+      <button
+        type="button"
+        class="small"
+        aria-pressed={@lines == lines_in(preset.polygons)}
+        on.click={@lines = lines_in(preset.polygons)}
+      >
+        {preset.title}
+      </button>
+    }
+  </div>
+}
+
+pub view PolygonEditor(edit lines: List<Text>) {
+  fn add_edge(i: Size) {
+    @lines[i] = (words_in(@lines[i]) + spare_labels(@lines, 1)).join(" ")
+  }
+
+  fn remove_edge(i: Size) {
+    var words = words_in(@lines[i])
+    _ = words.pop()
+    @lines[i] = words.join(" ")
+  }
+
+  <div class="lines" tabindex="-1">
+    for i, line in @lines key i {
+      (number, sides) = (i + 1, words_in(line).size)
+      <div class="line">
+        <input
+          aria-label="Labels of polygon {number}"
+          value={edit @lines[i]}
+          autocomplete="off"
+          autocapitalize="none"
+          spellcheck="false"
+        />
+        <IconButton
+          label="Remove an edge from polygon {number}"
+          disabled={sides <= min_sides}
+          on.click={remove_edge(i)}
+        >
+          <Icon name={icons.minus}/>
+        </IconButton>
+        <IconButton
+          label="Add an edge to polygon {number}"
+          disabled={sides >= max_sides}
+          on.click={add_edge(i)}
+        >
+          <Icon name={icons.plus}/>
+        </IconButton>
+        <IconButton
+          label="Remove polygon {number}"
+          disabled={@lines.size == 1}
+          on.click={_ = @lines.remove(i)}
+        >
+          <Icon name={icons.trash}/>
+        </IconButton>
+      </div>
+    }
+    <div class="row">
+      <button
+        type="button"
+        disabled={@lines.size >= max_polygons}
+        on.click={@lines.push(spare_labels(@lines, 4).join(" "))}
+      >
+        "Add a polygon"
+      </button>
+      <small>"Each line labels one polygon's edges, clockwise."</small>
+    </div>
+  </div>
+}
