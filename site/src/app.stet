@@ -9,6 +9,7 @@ import ./guide_screen
 import ./people_screen
 import ./practice_screen
 import ./reset_screens
+import ./setup_screen
 import ./sign_in { SignInForm }
 
 // The page's settings, which an ordinary app leaves as they are.

@@ -1,0 +1,126 @@
+// Where a tutor sets out the polygons, and gives two students their targets.
+import calls
+import router
+import text_search
+import widgets/combobox { Option }
+import ../../share/board { Board }
+import ../../share/setting_out
+import ../../share/surface { Target }
+import ../../src/setup { Assignment, Student }
+import ./board_view { BoardView }
+import ./layout { Shell }
+import ./polygon_editor { PolygonEditor, PresetButtons }
+import ./polygon_text { Preset, lines_in, read_lines }
+import ./sketches { SurfaceSketch }
+
+view SetupScreen(polygons: Text? = none) at "/games/new" in Shell {
+  live students = await Server.setup.students()
+  var lines = lines_in(polygons else Preset.three_squares.polygons)
+  var first_target: Target? = none
+  var second_target: Target? = none
+  live reading = read_lines(@lines)
+  live possible = Target.all.filter(target => match @reading {
+    :ready(chosen) => setting_out.can_make(chosen, target)
+    :wrong(_) => true
+  })
+
+  action start(first_id: Text, second_id: Text) {
+    skip if running
+
+    chosen = match @reading {
+      :ready(ready) => copy ready
+      :wrong(problem) => fail calls.invalid(problem)
+    }
+
+    (some(first), some(second)) =
+      (@first_target, @second_target) else fail calls.invalid("Choose a target for each student.")
+    id = await Server.setup.start(
+      chosen,
+      Assignment { student_id: first_id, target: first },
+      Assignment { student_id: second_id, target: second },
+    )
+    router.push("/games/{id}")
+  }
+
+  <title>"New game"</title>
+  <h1>"New game"</h1>
+  if @students.size < 2 {
+    <p class="alert warning">
+      <span>
+        "A game needs two students. "
+        <a href="/people">"Invite some"</a>
+        ", or ask them to create accounts."
+      </span>
+    </p>
+  }
+
+  // A student may use this computer next, so the targets mustn't be kept on it.
+  <form class="setup" data-never-store="" on.submit={start(form)}>
+    <div class="stack">
+      <h2>"Polygons"</h2>
+      <PresetButtons lines={edit @lines}/>
+      <PolygonEditor lines={edit @lines}/>
+    </div>
+    match @reading {
+      :ready(chosen) => <div class="preview"><BoardView board={Board(chosen)}/></div>
+      :wrong(problem) => <p class="empty" role="status">{problem}</p>
+    }
+    <div class="card stack first">
+      <StudentField label="Student who moves first" name="first_id" students={@students}/>
+      <TargetPicker target={edit @first_target} possible={@possible}/>
+    </div>
+    <div class="card stack second">
+      <StudentField label="Student who moves second" name="second_id" students={@students}/>
+      <TargetPicker target={edit @second_target} possible={@possible}/>
+    </div>
+    <footer>
+      <button class="primary">"Start the game"</button>
+      <small>
+        "One twist spoils a two-sided target for good, so those are the harder ones to reach."
+      </small>
+    </footer>
+  </form>
+}
+
+view StudentField(label: Str, name: HtmlName, students: [Student]) {
+  var typed = ""
+  live options = students
+    .map(student => Option { value: student.id, label: "{student.name} ({student.email})" })
+    .filter(option => text_search.contains(option.label, @typed))
+
+  <div>
+    <label>
+      {label}
+      <combobox.SearchableSelect
+        name={name}
+        options={@options}
+        on.search={@typed = value}
+        no_options="No student matches."
+        placeholder="Type a name"
+        required
+      />
+    </label>
+  </div>
+}
+
+// No target is chosen to begin with, since students could guess one that tutors seldom changed.
+view TargetPicker(edit target: Target?, possible: [Target]) {
+  <fieldset>
+    <legend>"Their secret target"</legend>
+    <div class="targets">
+      for choice in Target.all {
+        <button
+          type="button"
+          class="plain target"
+          aria-pressed={@target == choice}
+          disabled={not possible.has(choice)}
+          on.click={@target = choice}
+        >
+          <SurfaceSketch surface={choice.surface()}/>
+          {choice.surface().name()}
+          if not possible.has(choice) { <small>"Needs more edges"</small> }
+        </button>
+      }
+    </div>
+  </fieldset>
+}

@@ -1,0 +1,61 @@
+import test_tabs { BrowserTab, css }
+import server/scenarios { wait }
+import ../share/board { polygons_from }
+import ./classroom { Classroom }
+import ./games { secrets }
+import ./main { play }
+
+with scenarios, test_tabs
+
+fn choose_students(tab: BrowserTab, first: Str, second: Str) {
+  tab.type("Student who moves first", "{first} ({first.lower_ascii()}@example.com)")
+  tab.type("Student who moves second", "{second} ({second.lower_ascii()}@example.com)")
+}
+
+fn choose_targets(tab: BrowserTab, first: Str, second: Str) {
+  tab.click(css(".first .target", text: first))
+  tab.click(css(".second .target", text: second))
+}
+
+test "a tutor's game is saved as they set it out, and only once if the reply is lost" {
+  play(() => {
+    room = Classroom()
+    tab = room.tess.open_tab("/")
+    tab.click("New game")
+    tab.click("Octagon")
+    choose_students(tab, "Bo", "Ann")
+    choose_targets(tab, "Klein bottle", "Double torus")
+    tab.set_network(each(:ok, :lost_reply(1)))
+    tab.click("Start the game")
+    wait(45s)
+
+    [game] = room.tess.send(Server.games.list()) else panic("there should be one game")
+    expect tab.address() == "/games/{game.id}"
+    expect game.players.map(player => player.name) == ["Bo", "Ann"]
+    expect game.board.polygons == polygons_from("a b c d e f g h")
+    expect secrets(room.tess, game.id) == ["klein_bottle 0", "double_torus 0"]
+  })
+}
+
+test "a tutor's mistakes are explained" {
+  play(() => {
+    tab = Classroom().tess.open_tab("/games/new")
+    tab.click("Square")
+    expect tab.count(css(".first .target:disabled")) == 2
+    choose_students(tab, "Ann", "Ann")
+    tab.click("Start the game")
+    expect tab.is_visible("Choose a target for each student.")
+    choose_targets(tab, "Torus", "Sphere")
+    tab.click("Start the game")
+    expect tab.is_visible("Choose two different students.")
+  })
+}
+
+test "a student isn't offered the form, and can't open it" {
+  play(() => {
+    tab = Classroom().ann.open_tab("/")
+    expect not tab.is_visible("New game")
+    tab.visit("/games/new")
+    expect tab.is_visible("You don't have permission to do that.")
+  })
+}
