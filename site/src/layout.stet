@@ -2,6 +2,7 @@
 import avatar { Avatar }
 import icons { Icon }
 import router
+import widgets/dialog
 import widgets/tooltips
 import ../../src/account
 import ./sign_in { SignInAgain }
@@ -61,6 +62,7 @@ pub view Shell(children: view()) in Layout {
     </header>
     <main class="flow" class.narrow={@section == "account"}>children()</main>
   </div>
+  <dialog.ConfirmDialog/>
   <tooltips.Tooltips/>
 }
 

@@ -1,0 +1,59 @@
+// The two students, with their targets and points if those are known.
+import avatar { Avatar }
+import ../../share/game_view { GameView, Player }
+import ../../share/scoring { Status }
+import ./diagram { describe }
+import ./sketches { SecretSketch, SurfaceSketch }
+
+pub fn headline(game: GameView) -> Text {
+  match game.status {
+    :to_move(seat) if game.players[seat].is_me => "Your turn"
+    :to_move(seat) => "{game.players[seat].name} to move"
+    :won(seat) if game.players[seat].is_me => "You won"
+    :won(seat) => "{game.players[seat].name} won"
+    :drawn => "A draw"
+    :stopped => "Stopped by a tutor"
+  }
+}
+
+pub fn pairing(game: GameView) -> Text { "{game.players[0].name} vs {game.players[1].name}" }
+
+pub view Scoreboard(players: [Player], status: Status) {
+  <div class="scoreboard">
+    for seat, player in players key seat {
+      is_moving = status is :to_move(mover) and mover == seat
+      has_won = status is :won(winner) and winner == seat
+      <article class="player" class.moving={is_moving} class.winner={has_won}>
+        <div class="who">
+          <Avatar name={player.name}/>
+          <div>
+            <strong>
+              {player.name} if player.is_me { " (you)" }
+            </strong>
+            <small class="points">
+              if player.secret is some(secret) {
+                {secret.points.with_noun("point", "points")}
+              } else {
+                "Points hidden"
+              }
+            </small>
+          </div>
+        </div>
+        <div class="aim">
+          if player.secret is some(secret) {
+            surface = secret.target.surface()
+            <div>
+              <strong class="target">{surface.name()}</strong><small>{describe(surface)}</small>
+            </div>
+            <SurfaceSketch surface={surface}/>
+          } else {
+            <div>
+              <strong class="target">"Secret target"</strong><small>"Hidden for now"</small>
+            </div>
+            <SecretSketch/>
+          }
+        </div>
+      </article>
+    }
+  </div>
+}

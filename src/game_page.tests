@@ -1,0 +1,113 @@
+// Playing a game through the page, with a tab for each person.
+import test_tabs { BrowserTab, css }
+import server/scenarios { becomes_true, kill, start, wait }
+import ../share/board { reversed, straight }
+import ./account { joined }
+import ./classroom { Classroom }
+import ./games
+import ./main { play }
+import ./practice_page { glue_by_hand }
+
+with scenarios, test_tabs
+
+pub fn await_headline(tab: BrowserTab, headline: Str) {
+  expect becomes_true(60s, () => tab.texts(css("h1")) == [headline])
+  wait(1s)  // The page ignores a click on something that has only just appeared.
+}
+
+test "two students play to the end, and only then see each other's target and points" {
+  play(() => {
+    room = Classroom()
+    address = "/games/{room.game("a b, c d e f", :torus, :sphere)}"
+    (ann, bo) = (room.ann.open_tab(address), room.bo.open_tab(address))
+    expect bo.is_visible("Ann to move") and not bo.is_visible("Edge a")
+
+    glue_by_hand(ann, "a", "b", "Straight: Sphere")
+    await_headline(bo, "Your turn")
+    expect ann.texts(css(".target")) == ["Torus", "Secret target"]
+    expect ann.texts(css(".points")) == ["0 points", "Points hidden"]
+    expect not ann.screen().contains("Point for") and not ann.received_text().contains(`"sphere"`)
+    expect bo.texts(css(".target")) == ["Secret target", "Sphere"]
+    expect bo.texts(css(".points")) == ["Points hidden", "1 point"]
+    expect bo.texts(css(".piece .success")) == ["Point for you"]
+    expect bo.is_visible("1 of 3 moves made · Set by Tess")
+    expect bo.texts(css(".moving .who strong")) == ["Bo (you)"]
+
+    glue_by_hand(bo, "c", "e", "Reversed: Möbius band")
+    await_headline(ann, "Your turn")
+    glue_by_hand(ann, "d", "f", "Straight: Klein bottle")
+    await_headline(bo, "You won")
+    expect ann.is_visible("Bo won") and ann.texts(css(".piece .success")) == ["Point for Bo"]
+    for tab in [ann, bo] {
+      expect tab.texts(css(".target")) == ["Torus", "Sphere"]
+      expect tab.texts(css(".points")) == ["0 points", "1 point"]
+    }
+  })
+}
+
+test "a tutor's screen covers the secrets until they ask, and stopping reveals them to all" {
+  play(() => {
+    room = Classroom()
+    id = room.game("a b, c d e f", :torus, :sphere)
+    room.make_moves(id, [straight(0, 1)])
+    (tess, bo) = (room.tess.open_tab("/games/{id}"), room.bo.open_tab("/games/{id}"))
+    expect tess.texts(css(".target")) == ["Secret target", "Secret target"]
+    expect not tess.screen().contains("Point for") and not tess.is_visible("Edge c")
+    tess.click("Show secrets")
+    expect tess.texts(css(".target")) == ["Torus", "Sphere"]
+
+    expect not bo.is_visible("Stop the game")
+    tess.click("Stop the game")
+    tess.click("Stop it")
+    await_headline(bo, "Stopped by a tutor")
+    expect bo.texts(css(".target")) == ["Torus", "Sphere"] and not bo.is_visible("Edge c")
+  })
+}
+
+test "a move is made once, whatever the network does, and the opponent sees it after a restart" {
+  play(() => {
+    room = Classroom()
+    id = room.game("a b c d")
+    (ann, bo) = (room.ann.open_tab("/games/{id}"), room.bo.open_tab("/games/{id}"))
+    kill()
+    start([])
+    ann.set_network(each(:lost_request(1), :lost_reply(1), :repeat(5s)))
+    glue_by_hand(ann, "a", "c", "Straight: Cylinder")
+    await_headline(bo, "Your turn")
+    await_headline(ann, "Bo to move")
+    wait(1m)  // so that a repeated request has arrived too
+    expect not ann.screen().contains("It isn't your turn.")
+    expect room.tess.send(Server.games.one(id)).board.gluings == [straight(0, 2)]
+  })
+}
+
+test "a move that arrives after the game has moved on is refused, and its student is told" {
+  play(() => {
+    room = Classroom()
+    id = room.game("a b c d e f")
+    tab = room.ann.open_tab("/games/{id}")
+    tab.set_network(:late_request(5s))
+    glue_by_hand(tab, "e", "f", "Straight: Disc")
+    room.make_moves(id, [straight(0, 2), reversed(1, 3)])
+    expect becomes_true(20s, () => tab.screen().contains("The game has moved on since you chose."))
+    wait(1m)
+    expect room.tess.send(Server.games.one(id)).board.gluings.size == 2
+  })
+}
+
+test "a game's polygons can be taken to practice, or set again, whatever their labels" {
+  play(() => {
+    room = Classroom()
+    tab = room.tess.open_tab("/games/{room.game("α & a+b, # %20 <b>")}")
+    tab.click(each("Practice on these", "Set these again"))
+    expect tab.address().contains("?polygons=")
+    expect tab.texts(css(".word")) == ["α & a+b", "# %20 <b>"]
+  })
+}
+
+test "a stranger with a game's address sees none of it" {
+  play(() => {
+    tab = joined("cy").open_tab("/games/{Classroom().game("a b c d")}")
+    expect tab.is_visible("There's no such game among yours.")
+  })
+}
