@@ -1,19 +1,32 @@
-// One game, for its students to play and for tutors to watch.
+// One game, for its students to play and for anyone who may see it to go through move by move.
 import icons { Icon }
 import widgets/dialog
+import widgets/shortcuts { Command }
 import ../../share/game_view { GameView, Player }
 import ../../src/account
 import ../../src/games
 import ../../src/moves
 import ./layout { Shell }
 import ./polygon_text
+import ./replay { MoveList, ReplayBar }
 import ./scoreboard { Scoreboard, headline, pairing }
+import ./story
 import ./workbench { Workbench }
 
-view GameScreen(id: Text) at "/games/{id}" in Shell {
+// Each id is how many moves that key goes forward.
+const replay_keys: List<Command<Int>> = [
+  Command { id: -1, label: "Previous move", keys: "left" },
+  Command { id: 1, label: "Next move", keys: "right" },
+]
+
+// `move` is the position that's being looked back at. Without it, the screen follows the game.
+view GameScreen(id: Text, edit move: Size? = none) at "/games/{id}" in Shell {
   live game = await Server.games.one(id)
   live is_tutor = await Server.account.is_tutor()
   live made = @game.board.gluings.size
+  live position = min(@move else @made, @made)
+  live steps = story.steps(@game.board)
+  var listener = shortcuts.Listener()
 
   // A tutor's screen may be on the projector, so it starts with the targets covered.
   var is_covered = not @game.players.any(player => player.is_me)
@@ -21,8 +34,15 @@ view GameScreen(id: Text) at "/games/{id}" in Shell {
     if @is_covered and not @game.is_over() { Player { ..player, secret: none } } else { player }
   })
 
+  fn go_to(wanted: Int) {
+    @move = if wanted < @made { max(wanted, 0) } else { none }
+  }
+
   <title>"{headline(@game)} · {pairing(@game)}"</title>
-  <div class="stack">
+  <div
+    class="stack"
+    on.keydown={if @listener.press(event, replay_keys) is some(by) { go_to(@position + by) }}
+  >
     <header class="row">
       <hgroup>
         <h1 aria-live="polite">{headline(@game)}</h1>
@@ -34,11 +54,23 @@ view GameScreen(id: Text) at "/games/{id}" in Shell {
     </header>
     <Scoreboard players={@players} status={@game.status}/>
     <Workbench
-      board={@game.board}
-      may_move={@game.is_my_turn()}
+      board={@game.board.after(@position)}
+      may_move={@game.is_my_turn() and @position == @made}
       players={@players}
       on.glue={await Server.moves.glue(id, @made, value)}
-    />
+    >
+      view beside() {
+        <h2>"Moves"</h2>
+        if @made == 0 { <p class="muted">"Nothing has been glued yet."</p> }
+        <MoveList steps={@steps} players={@players} position={@position} on.go={go_to(value)}/>
+      }
+      if @made > 0 {
+        <ReplayBar steps={@steps} players={@players} position={@position} on.go={go_to(value)}/>
+      }
+      if @position < @made and not @game.is_over() {
+        <button on.click={go_to(@made)}>"You're looking back. Return to the game"</button>
+      }
+    </Workbench>
   </div>
 }
 

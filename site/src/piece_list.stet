@@ -38,14 +38,18 @@ view PieceCard(piece: Piece, players: [Player]) {
         } else {
           <span class="badge">{piece.free_edges.with_noun("free edge", "free edges")}</span>
         }
-        for seat, player in players key seat {
-          if player.secret is some(secret) and scoring.scores(piece, secret.target) {
-            <span class="badge success">
-              "Point for {if player.is_me { "you" } else { player.name }}"
-            </span>
-          }
-        }
+        <PointBadges piece={piece} players={players}/>
       </p>
     </div>
   </li>
+}
+
+pub view PointBadges(piece: Piece, players: [Player]) {
+  for seat, player in players key seat {
+    if player.secret is some(secret) and scoring.scores(piece, secret.target) {
+      <span class="badge success">
+        "Point for {if player.is_me { "you" } else { player.name }}"
+      </span>
+    }
+  }
 }

@@ -1,0 +1,22 @@
+.replay { outline: none }
+.bar { display: flex; align-items: center; gap: 0.25rem }
+.bar input { flex: 1; min-width: 0; max-width: none }
+.story { margin: 0.25rem 0 0; text-align: center; overflow-wrap: anywhere }
+
+.moves { display: grid; margin: 0; padding: 0; list-style: none }
+.moves li { margin: 0 }
+.move { display: flex; align-items: center; gap: 0.7rem; width: 100%; padding: 0.35rem 0.6rem; border-radius: var(--radius) }
+.move:hover, .move[aria-current] { background: var(--muted) }
+.words { display: grid; flex: 1 0 50%; line-height: 1.3; overflow-wrap: anywhere }
+.seam {
+  display: grid;
+  flex: none;
+  place-items: center;
+  width: 1.6rem;
+  height: 1.6rem;
+  border-radius: 0.45rem;
+  background: light-dark(oklch(0.5 0.17 var(--hue)), oklch(0.78 0.14 var(--hue)));
+  color: var(--card);
+  font-size: 0.8rem;
+  font-weight: 600;
+}

@@ -1,0 +1,57 @@
+// Going through a game move by move.
+import test_tabs { css }
+import server/scenarios
+import ../share/board { reversed, straight }
+import ./classroom { Classroom }
+import ./game_page { await_headline }
+import ./main { play }
+import ./moves
+
+with scenarios, test_tabs
+
+test "a tutor steps through a game, and sees the board as it was after each move" {
+  play(() => {
+    room = Classroom()
+    id = room.game("a b c d, e f", :klein_bottle, :sphere)
+    room.make_moves(id, [straight(0, 2), reversed(1, 3), straight(4, 5)])
+    tab = room.tess.open_tab("/games/{id}")
+    expect tab.is_visible("A draw")
+    expect tab.texts(css(".move .gluing"))
+      == ["Ann: a to c, straight", "Bo: b to d, reversed", "Ann: e to f, straight"]
+    expect tab.texts(css(".move small")) == ["Cylinder", "Klein bottle", "Sphere"]
+    expect tab.texts(css(".move .badge")) == ["Point for Ann", "Point for Bo"]
+
+    tab.click("First position")
+    expect tab.texts(css(".word")) == ["a b c d", "e f"]
+    tab.click("Next move")
+    expect tab.texts(css(".piece .name")) == ["Cylinder", "Disc"]
+    tab.press("right")
+    tab.reload()
+    expect tab.texts(css(".word")) == ["a b a⁻¹ b", "e f"]
+    expect tab.texts(css(".story")) == [
+      "Move 2: Bo glued b to d, reversed. Merges corners 1 = 2. Makes the piece one-sided. Closes the piece.",
+    ]
+
+    tab.click(css(".gluing", text: "Ann: a to c, straight"))
+    expect tab.texts(css(".word")) == ["a b a⁻¹ d", "e f"]
+    tab.type("Move", "3")
+    expect tab.address() == "/games/{id}"
+    tab.visit("/games/{id}?move=99")
+    expect tab.texts(css(".piece .name")) == ["Klein bottle", "Sphere"]
+  })
+}
+
+test "a student who is looking back stays there as the game goes on, and can't move from there" {
+  play(() => {
+    room = Classroom()
+    id = room.game("a b c d e f")
+    room.make_moves(id, [straight(0, 2)])
+    tab = room.ann.open_tab("/games/{id}")
+    tab.click("Previous move")
+    room.bo.send(Server.moves.glue(id, 1, straight(1, 3)))
+    await_headline(tab, "Your turn")
+    expect tab.texts(css(".word")) == ["a b c d e f"] and not tab.is_visible("Edge e")
+    tab.click("You're looking back. Return to the game")
+    expect tab.is_visible("Edge e") and not tab.is_visible("Edge b")
+  })
+}
