@@ -6,7 +6,7 @@ import ./surface { Target }
 // The points are as secret as the target, since a point would say what the target is.
 pub data Secret { target: Target, points: Int }
 
-pub data Player { name: Text, is_me: Bool, secret: Secret? }
+pub data Player { id: Text, name: Text, is_me: Bool, secret: Secret? }
 
 pub data GameView {
   key id: Text,

@@ -34,7 +34,7 @@ fn view_of(db: State, user: User, id: Str, game: Game) -> GameView {
 }
 
 fn player(db: State, user: User, id: Str, secret: Secret?) -> Player {
-  Player { name: account.name_of(db, id), is_me: id == user.id, secret }
+  Player { id, name: account.name_of(db, id), is_me: id == user.id, secret }
 }
 
 fn status_of(game: Game, first: Secret?, second: Secret?) -> Status {

@@ -41,6 +41,10 @@ text { text-anchor: middle; dominant-baseline: central }
 .corner.pointed circle { fill: var(--primary); stroke: var(--primary); stroke-width: 7 }
 .corner.pointed text { fill: var(--primary-foreground) }
 
+.thumbnail { display: flex; justify-content: center; height: 7rem }
+.thumbnail svg { min-width: 0; max-width: 6.5rem }
+.thumbnail .line { vector-effect: non-scaling-stroke }
+
 @media (max-width: 40rem) {
   .board:not([data-polygons="1"]) { --polygon-width: 50%; padding-inline: 0 }
 }

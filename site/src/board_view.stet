@@ -97,3 +97,26 @@ view EdgeView(
     }
   </g>
 }
+
+// A small picture of a board, with only its shapes and seams.
+pub view Thumbnail(board: Board) {
+  live drawn = diagrams(board)
+
+  <div class="thumbnail" aria-hidden="true">
+    for i, polygon in @drawn key i {
+      count = polygon.edges.size
+      <svg viewBox="-100 -100 200 200">
+        <path class="face" style.--hue={piece_hue(polygon.piece)} d={geometry.outline(count)}/>
+        for place, edge in polygon.edges key place {
+          <g
+            class="edge"
+            class.glued={edge.seam is not none}
+            style.--hue={move_hue(edge.seam?.move else 0)}
+          >
+            <path class="line" d={geometry.side(place, count).path()}/>
+          </g>
+        }
+      </svg>
+    }
+  </div>
+}

@@ -9,7 +9,7 @@ import ../../src/moves
 import ./layout { Shell }
 import ./polygon_text
 import ./replay { MoveList, ReplayBar }
-import ./scoreboard { Scoreboard, headline, pairing }
+import ./scoreboard { Scoreboard, headline, pairing, progress }
 import ./story
 import ./workbench { Workbench }
 
@@ -46,9 +46,7 @@ view GameScreen(id: Text, edit move: Size? = none) at "/games/{id}" in Shell {
     <header class="row">
       <hgroup>
         <h1 aria-live="polite">{headline(@game)}</h1>
-        <p>
-          "{@made} of {(@game.board.edge_count() / 2).with_noun("move", "moves")} made · Set by {@game.tutor}"
-        </p>
+        <p>"{progress(@game)} · Set by {@game.tutor}"</p>
       </hgroup>
       <GameButtons game={@game} is_tutor={@is_tutor} is_covered={edit @is_covered}/>
     </header>

@@ -18,6 +18,10 @@ pub fn headline(game: GameView) -> Text {
 
 pub fn pairing(game: GameView) -> Text { "{game.players[0].name} vs {game.players[1].name}" }
 
+pub fn progress(game: GameView) -> Text {
+  "{game.board.gluings.size} of {(game.board.edge_count() / 2).with_noun("move", "moves")} made"
+}
+
 pub view Scoreboard(players: [Player], status: Status) {
   <div class="scoreboard">
     for seat, player in players key seat {

@@ -1,0 +1,58 @@
+// The tables on the first screen: games that are over, and each student's record.
+import fields
+import extra/data_table { DataTable, column }
+import widgets/relative_time { RelativeTime }
+import ../../share/game_view { GameView }
+import ./records { Record }
+import ./scoreboard { headline, pairing }
+
+data GameRow { id: Text, students: Text, targets: Text, score: Text, outcome: Text, ended: Moment }
+
+GameRow is fields.Fields
+
+fn GameRow.new(game: GameView) -> GameRow {
+  secrets = game.players.filter_map(player => player.secret)
+  GameRow {
+    id: game.id,
+    students: pairing(game),
+    targets: secrets.map(secret => secret.target.surface().name()).join(" vs "),
+    score: secrets.map(secret => "{secret.points}").join("–"),
+    outcome: headline(game),
+    ended: game.changed_at,
+  }
+}
+
+pub view PastGames(games: [GameView]) {
+  live rows = games.map(game => GameRow(game))
+  live columns = [
+    column("students", "Students"),
+    column("targets", "Targets"),
+    column("score", "Score", sortable: false),
+    column("outcome", "Result"),
+    column("ended", "Ended", searchable: false),
+  ]
+  live table = data_table.table(@rows, row => row.id, @columns)
+
+  <DataTable table={@table} label="Past games">
+    view cell(row, field) {
+      match field {
+        "students" => <a class="row-link" href="/games/{row.id}">{row.students}</a>
+        "ended" => <RelativeTime at={row.ended} is_past={true}/>
+        else => "{@table.cell_text(row, field)}"
+      }
+    }
+  </DataTable>
+}
+
+pub view Standings(records: List<Record>) {
+  live columns = [
+    column("name", "Student"),
+    column("won", "Won", numeric: true),
+    column("drawn", "Drawn", numeric: true),
+    column("lost", "Lost", numeric: true),
+    column("points", "Points", numeric: true),
+  ]
+  live table = data_table.table(records, record => record.id, @columns)
+
+  <DataTable table={@table} label="Standings"/>
+}

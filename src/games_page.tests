@@ -1,0 +1,65 @@
+// The first screen's cards, tables and totals.
+import test_tabs { css }
+import server/scenarios { becomes_true, wait }
+import ../share/board { reversed, straight }
+import ./classroom { Classroom }
+import ./main { play }
+import ./moves
+import ./people { invited }
+
+with scenarios, test_tabs
+
+// Ann wins 2–1 and draws 1–1 with Bo, and leads in a game that's stopped. Cy beats her 1–0.
+fn play_four_games(room: Classroom) {
+  won = room.game("a b, c d, e f", :sphere, :projective_plane)
+  room.make_moves(won, [straight(0, 1), reversed(2, 3), straight(4, 5)])
+  room.make_moves(room.game("a b, c d", :projective_plane, :sphere), [
+    straight(0, 1), reversed(2, 3),
+  ])
+
+  stopped = room.game("a b, c d e f", :sphere, :torus)
+  room.make_moves(stopped, [straight(0, 1)])
+  room.tess.send(Server.moves.stop(stopped))
+
+  (cy, cy_id) = invited("Cy")
+  other_room = Classroom { ..room, bo: cy, bo_id: cy_id }
+  other_room.make_moves(other_room.game("a b c d", :torus, :klein_bottle), [
+    straight(0, 2), reversed(1, 3),
+  ])
+}
+
+test "past games are listed newest first, and records leave out one that was stopped" {
+  play(() => {
+    room = Classroom()
+    play_four_games(room)
+    tess = room.tess.open_tab("/")
+    expect tess.texts(css(".past td:nth-child(-n+4)")).chunks(4).map(row => row.join(" | ")) == [
+      "Ann vs Cy | Torus vs Klein bottle | 0–1 | Cy won",
+      "Ann vs Bo | Sphere vs Torus | 1–0 | Stopped by a tutor",
+      "Ann vs Bo | Projective plane vs Sphere | 1–1 | A draw",
+      "Ann vs Bo | Sphere vs Projective plane | 2–1 | Ann won",
+    ]
+    expect tess.texts(css(".standings td")).chunks(5).map(row => row.join(" "))
+      == ["Ann 1 1 1 3", "Cy 1 0 0 1", "Bo 0 1 1 2"]
+
+    bo = room.bo.open_tab("/")
+    expect bo.texts(css(".stats dd")) == ["0", "1", "1", "2"]
+    expect bo.count(css(".past tbody tr")) == 3 and not bo.is_visible("Standings")
+  })
+}
+
+test "a new game appears by itself, and those that wait for the student come first" {
+  play(() => {
+    room = Classroom()
+    tab = room.ann.open_tab("/")
+    waiting = room.game("a b c d")
+    wait(1m)
+    room.make_moves(room.game("a b c, d e f"), [straight(0, 3)])
+    expect becomes_true(5s, () => tab.texts(css(".game .badge")) == ["Your turn", "Bo to move"])
+    expect tab.count(css(".thumbnail .edge")) == 10 and tab.count(css(".thumbnail .glued")) == 2
+    expect tab.title() == "Your turn · Glue the Edges"
+    wait(1s)
+    tab.click(css(".my-turn"))
+    expect tab.address() == "/games/{waiting}"
+  })
+}
