@@ -5,7 +5,7 @@ import server/backend { User }
 import server/private_rows
 import ../share/surface { Target }
 import ./roles { Role }
-import ./state { Game, State }
+import ./state { Game, Note, State }
 
 fn is_tutor(user: User) -> Bool { user.role >= Role.tutor.rank() }
 
@@ -67,4 +67,30 @@ pub fn known_targets(db: State, user: User, id: Str) -> (Target?, Target?) {
   targets = row.read(private_rows.read_as(id)) else panic("a game owns its targets")
   if saved.is_over() or supervises(user, saved) { return (targets.first, targets.second) }
   if user.id == saved.first_id { (targets.first, none) } else { (none, targets.second) }
+}
+
+// ## Notes
+// Whoever may see a game may read its notes.
+
+pub fn notes(db: State, user: User, game_id: Str) -> List<((Text, Text), Note)> {
+  _ = game(db, user, game_id)
+  db.notes.all().under(game_id).to_list()
+}
+
+pub fn game_to_discuss(db: State, user: User, id: Str) -> Game {
+  saved = game(db, user, id)
+  if not saved.is_over() {
+    fail calls.invalid("Notes have to wait until the game is over.")
+  }
+
+  saved
+}
+
+pub fn may_remove(user: User, note: Note) -> Bool { note.author_id == user.id }
+
+pub fn check_own_note(db: State, user: User, game_id: Str, id: Str) {
+  _ = game(db, user, game_id)
+  note =
+    db.notes.get((game_id, id)) else fail calls.not_found("That note has already been removed.")
+  if not may_remove(user, note) { fail calls.forbidden("Only its author can remove a note.") }
 }

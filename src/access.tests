@@ -6,6 +6,7 @@ import ../share/surface { Target }
 import ./account { joined, signed_in }
 import ./classroom { Classroom }
 import ./main { play }
+import ./notes
 import ./people { invited }
 import ./games
 
@@ -87,7 +88,9 @@ fn set_up_users(name: Str) -> Customer {
     _ = room.game("a b c d, e f g h i j", target, Target.all[(i + 1) % Target.all.size])
   }
 
-  room.make_moves(room.game("a b c d"), [straight(0, 2), straight(1, 3)])
+  finished = room.game("a b c d")
+  room.make_moves(finished, [straight(0, 2), straight(1, 3)])
+  ann.send(Server.notes.add(finished, 1, "A note by {name}"))
   room.make_moves(room.game("a b c d e f g h"), [straight(0, 2), straight(1, 3)])
   Customer {
     people: [ann, bo],

@@ -5,6 +5,7 @@ import ./account
 import ./account_mail
 import ./games
 import ./moves
+import ./notes
 import ./people
 import ./reset
 import ./setup
@@ -22,6 +23,7 @@ pub fn add(edit router: backend.Router) {
   account.add_routes(edit router)
   games.add_routes(edit router)
   moves.add_routes(edit router)
+  notes.add_routes(edit router)
   people.add_routes(edit router)
   reset.add_routes(edit router)
   setup.add_routes(edit router)

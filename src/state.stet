@@ -41,12 +41,19 @@ pub GameIndexes is store.Indexes<Text, Game> {
 
 pub data Targets { first: Target, second: Target } where first != second
 
+pub type NoteText = Text
+  where not it.is_blank() and it.char_count() <= 1_000, "Write a note of up to 1,000 characters."
+
+// `move` counts from 1, and is 0 for a note on the polygons as they were set out.
+pub data Note { author_id: Text, move: Size, text: NoteText, written_at: Moment }
+
 pub type State {
   // By user id. Show these to others, and not email addresses.
   pub names: store.Table<Text, UserName> = store.Table(),
   pub games: store.Table<Text, Game, store.InMemory, GameIndexes> = store.Table(),  // by id
   // By game id, which is also each row's owner. Only access.known_targets can look inside.
   pub targets: store.Table<Text, Private<Targets>> = store.Table(),
+  pub notes: store.Table<(Text, Text), Note> = store.Table(),  // by game id and then its own
 }
 
 pub State is store.Tables
@@ -73,7 +80,7 @@ pub State is saved_state.Stored {
   // nothing is saved.
   fn rules(before: State, after: State, edit tx: saved_state.Tx) {
     // A new table won't compile until it's listed here. Give it a rule, or write `name: _`.
-    State { names, games, targets } = after
+    State { names, games, targets, notes } = after
 
     only_own_name = names.all_changes(before.names, (member_id, _, _) => member_id == tx.user_id)
     tx.guard_rule(
@@ -130,6 +137,18 @@ pub State is saved_state.Stored {
     targets_stay = targets.all_old_rows(before.targets, _ => false)
     kept_targets_stay = tx.keeps_rule("a game's targets never change", targets_stay)
     proved require kept_targets_stay
+
+    own_notes = notes.all_old_rows(before.notes, note => note.author_id == tx.user_id)
+      and notes.all_new_values(before.notes, note => note.author_id, id => id == tx.user_id)
+    kept_own_notes = tx.keeps_rule("only its author writes or removes a note", own_notes)
+    proved require kept_own_notes
+
+    notes_wait = notes.all_changes(before.notes, (key, _, note) => {
+      note is none or (games.get(key.0) is some(game) and game.is_over())
+    })
+
+    kept_notes_wait = tx.keeps_rule("a note waits until its game is over", notes_wait)
+    proved require kept_notes_wait
   }
 
   fn invariants(before: State, after: State, edit checks: saved_state.Checks) {

@@ -100,3 +100,19 @@ test "only a tutor who isn't playing stops a game, and then it never changes" {
     is_stopped: true,
   })
 }
+
+fn with_anns_note(game: Game) -> State {
+  var noted = state_with(game)
+  note = Note { author_id: "ann", move: 0, text: "Hm", written_at: Moment.epoch() }
+  noted.notes.insert(("1", "1"), note)
+  noted
+}
+
+test "a note waits until its game is over, and only its author writes or removes it" {
+  over = Game { ..new_game(), is_stopped: true }
+  expect is_allowed("ann", :student, state_with(over), with_anns_note(over))
+  expect is_allowed("ann", :student, with_anns_note(over), state_with(over))
+  expect not is_allowed("tess", :tutor, state_with(over), with_anns_note(over))
+  expect not is_allowed("tess", :tutor, with_anns_note(over), state_with(over))
+  expect not is_allowed("ann", :student, state_with(new_game()), with_anns_note(new_game()))
+}

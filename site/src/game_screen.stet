@@ -6,6 +6,8 @@ import ../../share/game_view { GameView, Player }
 import ../../src/account
 import ../../src/games
 import ../../src/moves
+import ../../src/notes
+import ./discussion { Discussion }
 import ./layout { Shell }
 import ./polygon_text
 import ./replay { MoveList, ReplayBar }
@@ -22,6 +24,7 @@ const replay_keys: List<Command<Int>> = [
 // `move` is the position that's being looked back at. Without it, the screen follows the game.
 view GameScreen(id: Text, edit move: Size? = none) at "/games/{id}" in Shell {
   live game = await Server.games.one(id)
+  live written = await Server.notes.list(id)
   live is_tutor = await Server.account.is_tutor()
   live made = @game.board.gluings.size
   live position = min(@move else @made, @made)
@@ -67,6 +70,9 @@ view GameScreen(id: Text, edit move: Size? = none) at "/games/{id}" in Shell {
       }
       if @position < @made and not @game.is_over() {
         <button on.click={go_to(@made)}>"You're looking back. Return to the game"</button>
+      }
+      if @game.is_over() {
+        <Discussion game_id={id} written={@written} position={@position} on.go={go_to(value)}/>
       }
     </Workbench>
   </div>

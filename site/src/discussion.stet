@@ -1,0 +1,67 @@
+// The notes on a game that's over, and a form to add one at the position that's showing.
+import icons { Icon }
+import widgets/dialog
+import widgets/relative_time { RelativeTime }
+import ../../src/notes { NoteView }
+import ./layout { IconButton }
+
+pub view Discussion(game_id: Str, written: [NoteView], position: Size, on.go: Int) {
+  <div class="stack discussion">
+    <h2>"Notes"</h2>
+    <ul class="list" tabindex="-1">
+      for note in written {
+        <NoteRow
+          game_id={game_id}
+          note={note}
+          is_current={note.move == position}
+          on.go={on.go(note.move)}
+        />
+      }
+    </ul>
+    <form
+      key={game_id}
+      on.submit={
+        await Server.notes.add(game_id, position, form)
+        form.reset()
+      }
+    >
+      <div>
+        <textarea
+          name="text"
+          aria-label="Your note"
+          placeholder="What could have gone differently here?"
+          required
+        ></textarea>
+      </div>
+      <div class="row">
+        <button>
+          if position == 0 { "Add to the start" } else { "Add to move {position}" }
+        </button>
+        <small>"Both students and every tutor can read it."</small>
+      </div>
+    </form>
+  </div>
+}
+
+view NoteRow(game_id: Str, note: NoteView, is_current: Bool, on.go) {
+  fn remove() {
+    if await dialog.confirm("Remove your note?", accept: "Remove", is_destructive: true) {
+      await Server.notes.remove(game_id, note.id)
+    }
+  }
+
+  <li class="note">
+    <button class="small" aria-pressed={is_current} on.click={on.go()}>
+      if note.move == 0 { "Start" } else { "Move {note.move}" }
+    </button>
+    <div>
+      <p>{note.text}</p>
+      <small>"{note.author} · " <RelativeTime at={note.written_at} is_past={true}/></small>
+    </div>
+    if note.may_remove {
+      <IconButton label="Remove your note" on.click={await remove()}>
+        <Icon name={icons.trash}/>
+      </IconButton>
+    }
+  </li>
+}

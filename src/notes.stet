@@ -1,0 +1,55 @@
+// What tutors and students say about a game's moves, once it's over.
+import calls
+import server/backend { Tx, User }
+import ./access
+import ./account
+import ./state { Note, State }
+
+pub type NoteText = state.NoteText
+
+pub data NoteView {
+  key id: Text,
+  move: Size,
+  author: Text,
+  text: Text,
+  written_at: Moment,
+  may_remove: Bool,
+}
+
+// In the order of their moves, and then oldest first.
+export query list(user: User, db: State, game_id: Text) -> List<NoteView> {
+  shown = access.notes(db, user, game_id).map((((_, id), note)) => NoteView {
+    id,
+    move: note.move,
+    author: account.name_of(db, note.author_id),
+    text: note.text,
+    written_at: note.written_at,
+    may_remove: access.may_remove(user, note),
+  })
+
+  shown.sorted_by(note => note.move)
+}
+
+export mutation add(
+  user: User,
+  edit db: State,
+  edit tx: Tx,
+  game_id: Text,
+  move: Size,
+  text: NoteText,
+) {
+  game = access.game_to_discuss(db, user, game_id)
+  if move > game.board.gluings.size { fail calls.invalid("This game has no move {move}.") }
+  db.notes.insert((game_id, tx.new_id()), Note {
+    author_id: user.id,
+    move,
+    text,
+    written_at: tx.now,
+  })
+}
+
+// A note can't be edited, so its id is enough to say what the person saw.
+export mutation remove(user: User, edit db: State, game_id: Text, id: Text) {
+  access.check_own_note(db, user, game_id, id)
+  db.notes.remove((game_id, id))
+}

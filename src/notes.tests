@@ -1,0 +1,59 @@
+import test_tabs { css }
+import server/scenarios { becomes_true }
+import ../share/board { straight }
+import ./account { joined }
+import ./classroom { Classroom }
+import ./main { play }
+
+with scenarios
+
+test "a tutor's notes reach the students, in the order of their moves" with test_tabs {
+  play(() => {
+    room = Classroom()
+    id = room.game("a b c d")
+    room.make_moves(id, [straight(0, 2), straight(1, 3)])
+    (tess, bo) = (room.tess.open_tab("/games/{id}"), room.bo.open_tab("/games/{id}"))
+    tess.type("Your note", "A twist would have drawn.")
+    tess.click("Add to move 2")
+    tess.click("Previous move")
+    tess.type("Your note", "No sphere after this.")
+    tess.press_in("Your note", "left")
+    tess.click("Add to move 1")
+
+    expect becomes_true(
+      5s,
+      () => bo.texts(css(".note p")) == ["No sphere after this.", "A twist would have drawn."],
+    )
+    expect bo.has_text(css(".note:first-of-type small"), "Tess")
+      and not bo.is_visible("Remove your note")
+    bo.reload()
+    bo.click("Move 1")
+    expect bo.texts(css(".piece .name")) == ["Cylinder"]
+
+    tess.click(css(".note:first-of-type button.icon"))
+    tess.click("Remove")
+    expect tess.texts(css(".note p")) == ["A twist would have drawn."]
+  })
+}
+
+test "notes are refused during play, from strangers, and on moves that weren't made" {
+  play(() => {
+    (room, cy) = (Classroom(), joined("cy"))
+    id = room.game("a b c d")
+    adding = Server.notes.add(id, 0, "Ann wants a torus")
+    expect room.tess.send(adding) fails e
+      and e.message == "Notes have to wait until the game is over."
+
+    room.make_moves(id, [straight(0, 2), straight(1, 3)])
+    expect cy.send(adding) fails e and e.kind is :not_found
+    expect room.bo.send(Server.notes.add(id, 3, "Hm")) fails e
+      and e.message == "This game has no move 3."
+    room.tess.send(adding)
+    expect cy.send(Server.notes.list(id)) fails e and e.kind is :not_found
+
+    removing = Server.notes.remove(id, room.bo.send(Server.notes.list(id))[0].id)
+    expect room.bo.send(removing) fails e and e.message == "Only its author can remove a note."
+    room.tess.send(removing)
+    expect room.tess.send(removing) fails e and e.message == "That note has already been removed."
+  })
+}
