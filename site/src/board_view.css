@@ -15,7 +15,7 @@ svg { display: block; width: 100%; overflow: visible; user-select: none }
 text { text-anchor: middle; dominant-baseline: central }
 .word { font: italic 1.05rem var(--font-math); word-spacing: 0.2em; text-align: center; color: var(--muted-foreground) }
 
-.face { fill: light-dark(oklch(0.95 0.05 var(--hue)), oklch(0.32 0.04 var(--hue))); transition: fill 0.4s }
+.face { fill: light-dark(oklch(0.92 0.05 var(--hue)), oklch(0.33 0.05 var(--hue))); transition: fill 0.4s }
 .numeral { font: 22px var(--font-math); fill: var(--muted-foreground) }
 
 .edge { color: var(--foreground) }
@@ -30,12 +30,13 @@ text { text-anchor: middle; dominant-baseline: central }
 .edge:has(.handle:focus-visible) .halo { opacity: 0.5 }
 .picked.glued .line { stroke-dasharray: 1 7 }
 .arrow { fill: currentColor }
-.label { font: italic 20px var(--font-math); fill: currentColor }
-.partner { font-size: 12px }
+.label { font: italic 22px var(--font-math); fill: currentColor }
+.label.long { font-size: 16px }
+.partner { font-size: 0.6em }
 .handle { stroke: transparent; stroke-width: 32; cursor: pointer; outline: none }
 
 .corner circle { fill: var(--card); stroke: var(--foreground); stroke-width: 1.2; transition: fill 0.3s }
-.corner text { font: 600 10.5px var(--font-sans); fill: var(--foreground); cursor: default }
+.corner text { font: 600 12px var(--font-sans); fill: var(--foreground); cursor: default }
 .corner.merged circle { fill: var(--foreground) }
 .corner.merged text { fill: var(--card) }
 .corner.pointed circle { fill: var(--primary); stroke: var(--primary); stroke-width: 7 }

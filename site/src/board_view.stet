@@ -40,7 +40,7 @@ pub view BoardView(
               on.pointerenter={@pointed_corner = edge.corner}
               on.pointerleave={@pointed_corner = none}
             >
-              <circle r="10"/>
+              <circle r="11"/>
               <text>"{edge.corner}"</text>
             </g>
           }
@@ -68,7 +68,11 @@ view EdgeView(
   >
     <path class="halo" d={side.path()}/>
     <path class="line" d={side.path()}/>
-    <text class="label" transform="translate({side.label.text()})">
+    <text
+      class="label"
+      class.long={edge.label.char_count() > 1}
+      transform="translate({side.label.text()})"
+    >
       {edge.label}
       if edge.seam is some(seam) { <tspan class="partner" dy="4">{seam.partner}</tspan> }
     </text>

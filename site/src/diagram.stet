@@ -64,7 +64,9 @@ pub fn polygon_names(piece: Piece) -> Text { piece.polygons.map(i => copy numera
 // Turning by about the golden angle keeps each move's color far from those just before it.
 pub fn move_hue(move: Int) -> Int { (move * 137 + 113) % 360 }
 
-pub fn piece_hue(leader: Int) -> Int { (leader * 125 + 85) % 360 }
+const piece_hues = [90, 215, 335, 150, 30, 280]
+
+pub fn piece_hue(leader: Int) -> Int { piece_hues[leader] }
 
 // Writes a negative number with a real minus sign.
 pub fn signed(number: Int) -> Text {

@@ -60,16 +60,16 @@ view GameScreen(id: Text, edit move: Size? = none) at "/games/{id}" in Shell {
       players={@players}
       on.glue={await Server.moves.glue(id, @made, value)}
     >
-      view beside() {
-        <h2>"Moves"</h2>
-        if @made == 0 { <p class="muted">"Nothing has been glued yet."</p> }
-        <MoveList steps={@steps} players={@players} position={@position} on.go={go_to(value)}/>
+      if @position < @made and not @game.is_over() {
+        <button class="in-place-of-prompt" on.click={go_to(@made)}>
+          "You're looking back. Return to the game"
+        </button>
+      } else if @game.status is :to_move(seat) and not @game.is_my_turn() {
+        <p class="in-place-of-prompt muted">"Waiting for {@players[seat].name}…"</p>
       }
       if @made > 0 {
         <ReplayBar steps={@steps} players={@players} position={@position} on.go={go_to(value)}/>
-      }
-      if @position < @made and not @game.is_over() {
-        <button on.click={go_to(@made)}>"You're looking back. Return to the game"</button>
+        <MoveList steps={@steps} players={@players} position={@position} on.go={go_to(value)}/>
       }
       if @game.is_over() {
         <Discussion game_id={id} written={@written} position={@position} on.go={go_to(value)}/>

@@ -16,3 +16,4 @@
 .heading { display: flex; flex-wrap: wrap; align-items: center; justify-content: space-between; gap: 0.25rem 0.5rem }
 .badge { white-space: normal }
 .empty { --sketch-width: 7rem }
+.empty .row { margin-top: 0.75rem }

@@ -56,7 +56,9 @@ view GameCard(game: GameView) {
       <strong>{pairing(game)}</strong>
       <span class="badge" class.primary={game.is_my_turn()}>{headline(game)}</span>
     </span>
-    <small>"{progress(game)} · " <RelativeTime at={game.changed_at} is_past={true}/></small>
+    <small class="muted">
+      "{progress(game)} · " <RelativeTime at={game.changed_at} is_past={true}/>
+    </small>
   </a>
 }
 

@@ -18,7 +18,7 @@ h3, p { margin: 0 }
   padding: 0.1rem 0.5rem;
   border-radius: 0.4rem;
   font: 0.85rem var(--font-math);
-  background: light-dark(oklch(0.95 0.05 var(--hue)), oklch(0.32 0.04 var(--hue)));
+  background: light-dark(oklch(0.92 0.05 var(--hue)), oklch(0.33 0.05 var(--hue)));
 }
 .sum { font-size: 0.85rem; color: var(--muted-foreground) }
 .sum strong { color: var(--foreground) }

@@ -1,13 +1,14 @@
 .replay { outline: none }
 .bar { display: flex; align-items: center; gap: 0.25rem }
 .bar input { flex: 1; min-width: 0; max-width: none }
-.story { margin: 0.25rem 0 0; text-align: center; overflow-wrap: anywhere }
+.story { max-width: none; min-height: 2lh; margin: 0.25rem 0 0; text-align: center; overflow-wrap: anywhere }
 
-.moves { display: grid; margin: 0; padding: 0; list-style: none }
+.moves { display: grid; grid-template-columns: repeat(auto-fill, minmax(min(20rem, 100%), 1fr)); gap: 0 0.5rem; margin: 0; padding: 0; list-style: none }
 .moves li { margin: 0 }
 .move { display: flex; align-items: center; gap: 0.7rem; width: 100%; padding: 0.35rem 0.6rem; border-radius: var(--radius) }
 .move:hover, .move[aria-current] { background: var(--muted) }
 .words { display: grid; flex: 1 0 50%; line-height: 1.3; overflow-wrap: anywhere }
+.words small { color: var(--muted-foreground) }
 .seam {
   display: grid;
   flex: none;

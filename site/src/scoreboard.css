@@ -13,9 +13,10 @@
 .player.winner { background: color-mix(in oklab, var(--primary) 8%, var(--card)) }
 .who, .aim { display: flex; align-items: center; gap: 0.7rem }
 .who div, .aim div { display: grid; line-height: 1.35 }
-.who { overflow-wrap: anywhere }
+.who { margin: 0; overflow-wrap: anywhere }
 .aim { flex: none; text-align: end }
-.points { font-size: 0.95rem }
+small { color: var(--muted-foreground) }
+.points { color: inherit; font-size: 0.95rem }
 .target { font: 600 1.15rem var(--font-math) }
 
 @media (max-width: 48rem) {

@@ -27,7 +27,7 @@ pub view Scoreboard(players: [Player], status: Status) {
     for seat, player in players key seat {
       is_moving = status is :to_move(mover) and mover == seat
       has_won = status is :won(winner) and winner == seat
-      <article class="player" class.moving={is_moving} class.winner={has_won}>
+      <div class="player" class.moving={is_moving} class.winner={has_won}>
         <div class="who">
           <Avatar name={player.name}/>
           <div>
@@ -57,7 +57,7 @@ pub view Scoreboard(players: [Player], status: Status) {
             <SecretSketch/>
           }
         </div>
-      </article>
+      </div>
     }
   </div>
 }

@@ -2,6 +2,8 @@
 .setup > footer, .setup > footer ~ :global(*) { grid-column: 1 / -1 }
 .setup > footer { align-items: center; justify-content: start }
 .preview :global(.board figure) { --polygon-width: min(11rem, 50%) }
+.card :global(input) { width: 100%; max-width: none }
+small { color: var(--muted-foreground) }
 .targets { display: grid; grid-template-columns: repeat(3, minmax(0, 1fr)); gap: 0.5rem; width: 100% }
 .target {
   display: grid;
@@ -17,4 +19,5 @@
 
 @media (max-width: 48rem) {
   .setup { grid-template-columns: minmax(0, 1fr) }
+  footer small { flex-basis: 100% }
 }

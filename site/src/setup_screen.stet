@@ -75,9 +75,7 @@ view SetupScreen(polygons: Text? = none) at "/games/new" in Shell {
     </div>
     <footer>
       <button class="primary">"Start the game"</button>
-      <small>
-        "One twist spoils a two-sided target for good, so those are the harder ones to reach."
-      </small>
+      <small>"A one-sided piece stays that way, so two-sided targets are easier to block."</small>
     </footer>
   </form>
 }

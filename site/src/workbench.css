@@ -1,10 +1,25 @@
 .workbench { --gap: 0.75rem; display: grid; grid-template-columns: minmax(0, 1fr) 22.5rem; align-items: start; gap: 1.25rem }
-.controls { display: flex; flex-wrap: wrap; align-items: center; gap: 0.5rem; min-height: 3.75rem; outline: none }
-.controls p { flex: 1; text-align: center; color: var(--muted-foreground) }
+
+/* On a tall board, these stay in view while edges near the top are picked. */
+.controls {
+  position: sticky;
+  bottom: 0.5rem;
+  display: flex;
+  flex-wrap: wrap;
+  align-items: center;
+  gap: 0.5rem;
+  min-height: 2.6rem;
+  padding: 0.5rem;
+  border-radius: var(--radius);
+  background: color-mix(in oklab, var(--primary) 12%, var(--card));
+  box-shadow: 0 2px 10px rgb(0 0 0 / 0.12);
+  outline: none;
+}
+.controls p { flex: 1; max-width: none; text-align: center }
 .twist {
   --sketch-width: 3.2rem;
   display: flex;
-  flex: 1 1 10rem;
+  flex: 1 1 9rem;
   align-items: center;
   gap: 0.5rem;
   padding: 0.5rem 0.6rem;
@@ -17,10 +32,6 @@
 
 @media (max-width: 56rem) {
   .workbench { grid-template-columns: minmax(0, 1fr) }
+  .controls { bottom: 4rem }
   .controls .primary { flex: 1 }
-}
-
-/* On a tall board, the buttons stay in view while edges near the top are picked. */
-@media (min-width: 56rem) {
-  .controls:has(button) { position: sticky; bottom: 0.5rem; border-radius: var(--radius); background: var(--background) }
 }

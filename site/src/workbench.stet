@@ -8,14 +8,13 @@ import ./piece_list { PieceList }
 import ./sketches { PieceSketch }
 
 // Once two edges are picked, the board and the pieces show what gluing them would do. `children`
-// goes under the board, and `beside` under the pieces.
+// goes under the board.
 pub view Workbench(
   board: Board,
   may_move: Bool,
   players: [Player] = [],
   on.glue: Gluing,
   children: view(),
-  beside: view(),
 ) {
   var clicked: List<Size> = []
   var twist = Twist.straight
@@ -85,7 +84,6 @@ pub view Workbench(
         if @planned is none { "Pieces" } else { "Pieces after this move" }
       </h2>
       <PieceList board={@shown} players={players}/>
-      beside()
     </aside>
   </div>
 }
