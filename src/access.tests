@@ -1,4 +1,5 @@
 import server/access_test { Customer }
+import server/request_search
 import server/scenarios { anonymous }
 import server/two_worlds
 import ../share/board { reversed, straight }
@@ -6,6 +7,7 @@ import ../share/surface { Target }
 import ./account { joined, signed_in }
 import ./classroom { Classroom }
 import ./main { play }
+import ./moves
 import ./notes
 import ./people { invited }
 import ./games
@@ -21,7 +23,12 @@ test "each route keeps users apart" with scenarios {
   ])
 }
 
-// The test above lets a `:shared` route send anything. This one plays a scene twice, changing only
+test "no request breaks a rule or panics" (seed: request_search.Seed) with scenarios {
+  set_time_limit(5m)
+  request_search.run(play, seed, set_up_users)
+}
+
+// The first test lets a `:shared` route send anything. This one plays a scene twice, changing only
 // a secret, and fails if any route then sends an outsider something different.
 test "only tutors can tell what a student's email address is" with scenarios {
   set_time_limit(5m)
@@ -88,6 +95,7 @@ fn set_up_users(name: Str) -> Customer {
     _ = room.game("a b c d, e f g h i j", target, Target.all[(i + 1) % Target.all.size])
   }
 
+  tutor.send(Server.moves.stop(room.game("a b c d")))
   finished = room.game("a b c d")
   room.make_moves(finished, [straight(0, 2), straight(1, 3)])
   ann.send(Server.notes.add(finished, 1, "A note by {name}"))

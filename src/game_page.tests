@@ -65,6 +65,7 @@ test "a tutor's screen covers the secrets until they ask, and stopping reveals t
 }
 
 test "a move is made once, whatever the network does, and the opponent sees it after a restart" {
+  set_time_limit(2m)
   play(() => {
     room = Classroom()
     id = room.game("a b c d")

@@ -92,3 +92,8 @@ test "someone sets out their own polygons, and is told what's wrong with them" {
     expect tab.texts(css(".word")) == ["w x y z"]
   })
 }
+
+test "clicking and typing at random breaks nothing" {
+  set_time_limit(2m)
+  play(() => joined("ann").open_tab("/practice?polygons=a+b,c+d+e+f").run_random_steps(60))
+}

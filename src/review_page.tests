@@ -55,3 +55,25 @@ test "a student who is looking back stays there as the game goes on, and can't m
     expect tab.is_visible("Edge e") and not tab.is_visible("Edge b")
   })
 }
+
+// Five gluings chain the six decagons into a disc. Each of the other 25 twists two neighboring
+// edges of its boundary together, which adds a cross-cap.
+test "the largest game can be played to the end and reviewed" {
+  set_time_limit(2m)
+  play(() => {
+    decagons = List.filled_by(6, i => List.filled_by(10, side => "e{i}{side}").join(" "))
+    var gluings = List.filled_by(5, i => straight(10 * i + 9, 10 * i + 10))
+    for i in 0..6 {
+      for side in 1..9 by 2 { gluings.push(reversed(10 * i + side, 10 * i + side + 1)) }
+    }
+
+    gluings.push(reversed(0, 59))
+    room = Classroom()
+    id = room.game(decagons.join(","))
+    room.make_moves(id, gluings)
+    tab = room.tess.open_tab("/games/{id}")
+    expect tab.count(css(".move")) == 30
+    expect tab.texts(css(".piece .name")) == ["25-cross-cap surface"]
+    expect tab.texts(css(".sum")) == ["1 corner − 30 edges + 6 faces = −23"]
+  })
+}

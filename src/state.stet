@@ -12,7 +12,7 @@ import ./roles { Role }
 pub type UserName = Text
   where not it.is_blank() and it.char_count() <= 100, "Enter a name of up to 100 characters."
 
-// `first_id` is the student who moves first.
+// `first_id` is the student who moves first. The edges are even, so that they can all be glued.
 pub data Game {
   tutor_id: Text,
   first_id: Text,
@@ -20,11 +20,16 @@ pub data Game {
   board: Board,
   changed_at: Moment,
   is_stopped: Bool = false,
-} where first_id != second_id
+} where first_id != second_id and board.edge_count() % 2 == 0
 
 pub fn Game.has_player(self, user_id: Str) -> Bool { user_id == @first_id or user_id == @second_id }
 
-pub fn Game.is_over(self) -> Bool { @is_stopped or @board.is_complete() }
+pub fn Game.is_over(self) -> Bool {
+  // The rules and the code both call this, so it has a claim of its own.
+  claim result == (@is_stopped or 2 * @board.gluings.size >= @board.polygons.sum(it => it.size))
+
+  @is_stopped or @board.is_complete()
+}
 
 pub fn Game.mover_id(self) -> Text {
   if @board.gluings.size % 2 == 0 { @first_id } else { @second_id }
