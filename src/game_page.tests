@@ -41,6 +41,7 @@ test "two students play to the end, and only then see each other's target and po
     for tab in [ann, bo] {
       expect tab.texts(css(".target")) == ["Torus", "Sphere"]
       expect tab.texts(css(".points")) == ["0 points", "1 point"]
+      expect tab.texts(css(".aim small")) == ["Two-sided, χ = 0", "Two-sided, χ = 2"]
     }
   })
 }

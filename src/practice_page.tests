@@ -18,6 +18,7 @@ test "a square becomes a Klein bottle, with the right corners, arrows and sum at
   play(() => {
     tab = joined("ann").open_tab("/practice")
     expect tab.texts(css(".corner")) == ["1", "2", "3", "4"]
+    expect tab.attribute(css(".corner", text: "1"), "transform") == "translate(-65.1 -65.1)"
     expect tab.texts(css(".sum")) == ["4 corners − 4 edges + 1 face = 1"]
 
     glue_by_hand(tab, "a", "c", "Straight: Cylinder")
