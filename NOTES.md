@@ -42,5 +42,8 @@ The brief leaves these open. Each has the answer that the app uses today.
 - The student with more points wins, and equal points are a draw. A stopped game shows its targets
   and points, but has no winner, and isn't counted in anyone's record.
 - A move that's sent from a screen that hasn't seen the latest move is refused.
+- While a game is on, its screen can cover the targets and points. A tutor's starts that way, in case
+  it's on a projector.
+- A student sees what a gluing would make before they commit to it, and can look back at any move.
 - Notes are left only once a game is over, so that none can give a target away. Its students and
   the tutors can all read and write them.
