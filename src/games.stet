@@ -2,6 +2,7 @@
 import server/backend { User }
 import ../share/game_view { GameView, Player, Secret }
 import ../share/scoring { Status }
+import ../share/surface { Target }
 import ../share/topology { Topology }
 import ./access
 import ./account
@@ -18,10 +19,7 @@ export query one(user: User, db: State, id: Text) -> GameView {
 }
 
 fn view_of(db: State, user: User, id: Str, game: Game) -> GameView {
-  pieces = Topology(game.board).pieces
-  (first_target, second_target) = access.known_targets(db, user, id)
-  first = first_target.map(target => Secret { target, points: scoring.points(pieces, target) })
-  second = second_target.map(target => Secret { target, points: scoring.points(pieces, target) })
+  (first, second) = with_points(game, access.known_targets(db, user, id))
   GameView {
     id,
     tutor: account.name_of(db, game.tutor_id),
@@ -31,6 +29,13 @@ fn view_of(db: State, user: User, id: Str, game: Game) -> GameView {
     changed_at: game.changed_at,
     may_stop: access.may_stop(user, game),
   }
+}
+
+fn with_points(game: Game, targets: (Target?, Target?)) -> (Secret?, Secret?) {
+  pieces = Topology(game.board).pieces
+  first = targets.0.map(target => Secret { target, points: scoring.points(pieces, target) })
+  second = targets.1.map(target => Secret { target, points: scoring.points(pieces, target) })
+  (first, second)
 }
 
 fn player(db: State, user: User, id: Str, secret: Secret?) -> Player {
