@@ -7,19 +7,7 @@ pub type Link = (Int, Int)
 pub fn leaders(size: Size, links: [Link]) -> List<Int> {
   require links.all(link => 0 <= link.0 < size and 0 <= link.1 < size)
 
-  claim result.size == size
-  claim every i in 0..size { 0 <= result[i] <= i and result[result[i]] == result[i] }
-
-  // Things that are linked are in one group.
-  claim agrees_across(links, result)
-
-  // Things are in one group only if a chain of links joins them: however they're colored, if the
-  // two ends of each link match, then each thing has its leader's color.
-  claim every colors: List<Int> {
-    if colors.size == size and agrees_across(links, colors) {
-      every i in 0..size { colors[result[i]] == colors[i] }
-    }
-  }
+  claim is_grouping(size, links, result)
 
   var found = List.filled_by(size, i => Int(i))
   for link in links {
@@ -31,13 +19,27 @@ pub fn leaders(size: Size, links: [Link]) -> List<Int> {
   found
 }
 
-spec fn agrees_across(links: [Link], values: [Int]) -> Bool {
+// Linked things are in one group. And things are in one group only if a chain of links joins them:
+// however they're colored, if the two ends of each link match, each thing has its leader's color.
+pub spec fn is_grouping(size: Int, links: [Link], groups: [Int]) -> Bool {
+  groups.size == size
+    and (every i in 0..size { 0 <= groups[i] <= i and groups[groups[i]] == groups[i] })
+    and agrees_across(links, groups)
+    and every colors: List<Int> {
+      if colors.size == size and agrees_across(links, colors) {
+        every i in 0..size { colors[groups[i]] == colors[i] }
+      }
+    }
+}
+
+pub spec fn agrees_across(links: [Link], values: [Int]) -> Bool {
   every link in links { values.get(link.0) == values.get(link.1) }
 }
 
 // The numbers in the group that `leader` leads, given everyone's leader.
 pub fn members(groups: [Int], leader: Int) -> List<Int> {
   claim every i: Int { result.has(i) == (groups.get(i) == leader) }
+  claim result.all_distinct(i => i)
 
   var found = List<Int>()
   for i, group in groups {
@@ -49,6 +51,9 @@ pub fn members(groups: [Int], leader: Int) -> List<Int> {
 
 // Each of these groups once, in the order that they first come in.
 pub fn distinct(groups: [Int]) -> List<Int> {
+  claim every group: Int { result.has(group) == groups.has(group) }
+  claim result.all_distinct(group => group)
+
   var found = List<Int>()
   for group in groups {
     if not found.has(group) { found.push(group) }

@@ -1,8 +1,13 @@
 // What a board's gluings have made: which corners have merged, and what each piece is. Nothing here
 // reads a label, only how many sides each polygon has.
 import ./board { Board, Gluing }
-import ./groups { Link, distinct, leaders, members }
+import ./definitions {
+  are_the_groups, corners_match, ends_match, go_round, is_group, is_topology_of,
+}
+import ./groups { Link, agrees_across, distinct, leaders, members }
 import ./surface { Surface }
+
+part proofs/topology
 
 // An edge runs clockwise from its `tail` to its `head`. A corner has the number of the edge that
 // starts at it.
@@ -51,7 +56,11 @@ pub data Topology {
   pieces: List<Piece>,
 }
 
-pub fn Topology.new(board: Board) -> Topology { work_out(board.sides(), board.gluings) }
+pub fn Topology.new(board: Board) -> Topology {
+  claim is_topology_of(board.polygons.map(it => it.size), board.gluings, result)
+
+  work_out(board.sides(), board.gluings)
+}
 
 pub fn piece_with_edge(board: Board, edge: Size) -> Piece {
   made = Topology(board)
@@ -69,9 +78,15 @@ pub proof fn labels_make_no_difference(one: Board, other: Board) {
 }
 
 fn work_out(sides: [Size], gluings: [Gluing]) -> Topology {
+  claim is_topology_of(sides, gluings, result)
+
   edges = edges_of(sides)
   free = free_edges(edges, gluings)
   merges = gluings.flat_map(gluing => corner_links(edges, gluing))
+  prove every colors: List<Int> {
+    agrees_across(merges, colors) == corners_match(edges, gluings, colors)
+  }
+
   joined = Joined {
     corners: leaders(edges.size, merges),
     polygons: leaders(sides.size, gluings.map(gluing => polygon_link(edges, gluing))),
@@ -80,6 +95,7 @@ fn work_out(sides: [Size], gluings: [Gluing]) -> Topology {
   }
 
   pieces = distinct(joined.polygons).map(leader => piece_led_by(leader, edges, free, joined))
+  proof pieces_are_the_groups(joined.polygons, distinct(joined.polygons), pieces)
   Topology { edges, corner_groups: joined.corners, piece_groups: joined.polygons, pieces }
 }
 
@@ -108,6 +124,8 @@ fn piece_led_by(leader: Int, edges: [Edge], free: [Edge], joined: Joined) -> Pie
 }
 
 fn edges_of(sides: [Size]) -> List<Edge> {
+  claim go_round(sides, result)
+
   var edges = List<Edge>()
   for polygon, count in sides {
     start = edges.size
@@ -134,6 +152,10 @@ fn polygon_link(edges: [Edge], gluing: Gluing) -> Link {
 
 // Two polygons that meet face up run opposite ways along their seam, so each tail meets a head.
 fn corner_links(edges: [Edge], gluing: Gluing) -> List<Link> {
+  claim every colors: List<Int> {
+    agrees_across(result, colors) == ends_match(edges, gluing, colors)
+  }
+
   (one, other) = (edges[gluing.first], edges[gluing.second])
   match gluing.twist {
     :straight => [(one.tail, other.head), (one.head, other.tail)]
