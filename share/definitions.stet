@@ -9,6 +9,7 @@ pub spec fn is_topology_of(sides: [Size], gluings: [Gluing], made: Topology) -> 
     and made.piece_groups.size == sides.size
     and are_connected_polygons(made.edges, gluings, made.piece_groups)
     and are_the_groups(made.piece_groups, made.pieces)
+    and every piece in made.pieces { has_counts(made.edges, gluings, made.corner_groups, piece) }
 }
 
 // The edges go round each polygon in turn, and a polygon's last edge ends where its first starts.
@@ -86,4 +87,27 @@ pub spec fn are_the_groups(groups: [Int], pieces: [Piece]) -> Bool {
 pub spec fn is_group(groups: [Int], leader: Int, polygons: [Int]) -> Bool {
   polygons.all_distinct(polygon => polygon)
     and every polygon: Int { polygons.has(polygon) == (groups.get(polygon) == leader) }
+}
+
+// A glued pair of edges counts once. So do merged corners, which have one leader between them.
+pub spec fn has_counts(edges: [Edge], gluings: [Gluing], corners: [Int], piece: Piece) -> Bool {
+  piece.free_edges == count_free(edges, gluings, piece.polygons)
+    and piece.edges == piece.free_edges + count_seams(edges, gluings, piece.polygons)
+    and piece.corners == edges.count(edge => starts_at_leader(corners, piece.polygons, edge))
+}
+
+pub spec fn count_free(edges: [Edge], gluings: [Gluing], polygons: [Int]) -> Int {
+  edges.count(edge => polygons.has(edge.polygon) and is_free(gluings, edge))
+}
+
+pub spec fn is_free(gluings: [Gluing], edge: Edge) -> Bool {
+  every gluing in gluings { gluing.first != edge.tail and gluing.second != edge.tail }
+}
+
+pub spec fn count_seams(edges: [Edge], gluings: [Gluing], polygons: [Int]) -> Int {
+  gluings.count(gluing => edges.get(gluing.first) is some(edge) and polygons.has(edge.polygon))
+}
+
+pub spec fn starts_at_leader(corners: [Int], polygons: [Int], edge: Edge) -> Bool {
+  polygons.has(edge.polygon) and corners.get(edge.tail) == edge.tail
 }

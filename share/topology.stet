@@ -2,7 +2,9 @@
 // reads a label, only how many sides each polygon has.
 import ./board { Board, Gluing }
 import ./definitions {
-  are_the_groups, corners_match, ends_match, go_round, is_group, is_topology_of,
+  are_merged_corners, are_the_groups, corners_match, count_free, count_seams, ends_match,
+  follows_leaders, go_round, has_counts, is_free, is_group, is_in_place, is_topology_of,
+  polygons_match, starts_at_leader,
 }
 import ./groups { Link, agrees_across, distinct, leaders, members }
 import ./surface { Surface }
@@ -78,9 +80,11 @@ pub proof fn labels_make_no_difference(one: Board, other: Board) {
 }
 
 fn work_out(sides: [Size], gluings: [Gluing]) -> Topology {
+  proved require share_no_edge(gluings)
   claim is_topology_of(sides, gluings, result)
 
   edges = edges_of(sides)
+  proof edges_are_numbered(sides, edges)
   free = free_edges(edges, gluings)
   merges = gluings.flat_map(gluing => corner_links(edges, gluing))
   prove every colors: List<Int> {
@@ -94,8 +98,15 @@ fn work_out(sides: [Size], gluings: [Gluing]) -> Topology {
     loops: leaders(edges.size, merges + free.map(edge => (edge.tail, edge.head))),
   }
 
-  pieces = distinct(joined.polygons).map(leader => piece_led_by(leader, edges, free, joined))
-  proof pieces_are_the_groups(joined.polygons, distinct(joined.polygons), pieces)
+  proof merges_stay_in_piece(edges, gluings, joined.corners, joined.polygons)
+  found = distinct(joined.polygons)
+  pieces = found.map(leader => piece_led_by(leader, edges, free, joined))
+  proof pieces_are_the_groups(joined.polygons, found, pieces)
+  prove every i in 0..pieces.size { has_counts(edges, gluings, joined.corners, pieces[i]) } by {
+    seams_pair_edges(edges, gluings, joined.polygons, found[i], pieces[i].polygons)
+    free_edges_are_counted(edges, gluings, free, pieces[i].polygons)
+  }
+
   Topology { edges, corner_groups: joined.corners, piece_groups: joined.polygons, pieces }
 }
 
@@ -103,6 +114,9 @@ fn work_out(sides: [Size], gluings: [Gluing]) -> Topology {
 data Joined { corners: List<Int>, polygons: List<Int>, faces: List<Int>, loops: List<Int> }
 
 fn piece_led_by(leader: Int, edges: [Edge], free: [Edge], joined: Joined) -> Piece {
+  proved require are_numbered(edges, joined.polygons.size)
+  proved require leaders_stay_in_piece(edges, joined.corners, joined.polygons)
+
   // A piece has the polygons of one connected group, and no others.
   claim every polygon, group in joined.polygons {
     result.polygons.has(polygon) == (group == leader)
@@ -111,11 +125,21 @@ fn piece_led_by(leader: Int, edges: [Edge], free: [Edge], joined: Joined) -> Pie
   // It counts as closed just when none of the free edges is on one of its polygons.
   claim (result.free_edges == 0) == every edge in free { not result.polygons.has(edge.polygon) }
 
+  // These counts lead to `has_counts`.
+  spec sides = edges.count(edge => result.polygons.has(edge.polygon))
+  claim result.free_edges == free.count(edge => result.polygons.has(edge.polygon))
+  claim result.edges == result.free_edges + (sides - result.free_edges) / 2
+  claim result.corners
+    == edges.count(edge => starts_at_leader(joined.corners, result.polygons, edge))
+
+  polygons = members(joined.polygons, leader)
   own = edges.filter(edge => joined.polygons[edge.polygon] == leader)
   own_free = free.filter(edge => joined.polygons[edge.polygon] == leader)
+  corners = distinct(own.map(edge => joined.corners[edge.tail]))
+  proof one_leader_each(edges, joined.corners, polygons, corners)
   Piece {
-    polygons: members(joined.polygons, leader),
-    corners: distinct(own.map(edge => joined.corners[edge.tail])).size,
+    polygons,
+    corners: corners.size,
     edges: own_free.size + (own.size - own_free.size) / 2,
     free_edges: own_free.size,
     boundaries: distinct(own_free.map(edge => joined.loops[edge.tail])).size,
@@ -138,6 +162,7 @@ fn edges_of(sides: [Size]) -> List<Edge> {
 }
 
 fn free_edges(edges: [Edge], gluings: [Gluing]) -> List<Edge> {
+  claim result == edges.filter(edge => is_free(gluings, edge))
   claim every edge in edges {
     result.has(edge)
       == every gluing in gluings { gluing.first != edge.tail and gluing.second != edge.tail }

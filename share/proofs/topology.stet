@@ -18,3 +18,119 @@ proof fn pieces_are_the_groups(groups: [Int], found: [Int], pieces: [Piece]) {
 
   prove every i in 0..found.size { found.has(found[i]) and groups.has(found[i]) }
 }
+
+// An edge has its own number, and ends at a corner of its own polygon.
+spec fn are_numbered(edges: [Edge], polygon_count: Int) -> Bool {
+  every i, edge in edges {
+    edge.tail == i
+      and 0 <= edge.polygon < polygon_count
+      and 0 <= edge.head < edges.size
+      and edges[edge.head].polygon == edge.polygon
+  }
+}
+
+proof fn edges_are_numbered(sides: [Size], edges: [Edge]) {
+  require go_round(sides, edges)
+  claim are_numbered(edges, sides.size)
+
+  prove every edge in edges {
+    0 <= edge.head < edges.size and edges[edge.head].polygon == edge.polygon
+  } by {
+    ends_before(sides, edge.polygon, sides.size)
+    prove 0 <= edge.head < edges.size and is_in_place(sides, edge.head, edges[edge.head])
+    ends_before(sides, edge.polygon, edges[edge.head].polygon)
+    ends_before(sides, edges[edge.head].polygon, edge.polygon)
+  }
+}
+
+proof fn ends_before(sides: [Size], earlier: Int, later: Int) {
+  claim if 0 <= earlier < later <= sides.size {
+    sides[..earlier].sum() + sides[earlier] <= sides[..later].sum()
+  }
+}
+
+// ## Counts
+
+proof fn free_edges_are_counted(edges: [Edge], gluings: [Gluing], free: [Edge], polygons: [Int]) {
+  require free == edges.filter(edge => is_free(gluings, edge))
+  claim free.count(edge => polygons.has(edge.polygon)) == count_free(edges, gluings, polygons)
+}
+
+// This is what a Board claims of its gluings.
+spec fn share_no_edge(gluings: [Gluing]) -> Bool {
+  every later, gluing in gluings {
+    gluing.first != gluing.second and every earlier in 0..later {
+      not gluings[earlier].has(gluing.first) and not gluings[earlier].has(gluing.second)
+    }
+  }
+}
+
+// Each gluing takes two free edges from one piece, and none from any other.
+proof fn seams_pair_edges(
+  edges: [Edge],
+  gluings: [Gluing],
+  groups: [Int],
+  leader: Int,
+  polygons: [Int],
+) {
+  require are_numbered(edges, groups.size), share_no_edge(gluings)
+  require polygons_match(edges, gluings, groups), is_group(groups, leader, polygons)
+  claim edges.count(edge => polygons.has(edge.polygon))
+    == count_free(edges, gluings, polygons) + 2 * count_seams(edges, gluings, polygons)
+
+  if gluings.last() is some(last) {
+    earlier = gluings[..gluings.size - 1]
+    seams_pair_edges(edges, earlier, groups, leader, polygons)
+    prove is_free(earlier, edges[last.first]) and is_free(earlier, edges[last.second])
+    count_differs_at(
+      edges,
+      last.first,
+      edge => polygons.has(edge.polygon) and is_free(earlier, edge),
+      edge => polygons.has(edge.polygon) and is_free(earlier, edge) and edge.tail != last.first,
+    )
+    count_differs_at(
+      edges,
+      last.second,
+      edge => polygons.has(edge.polygon) and is_free(earlier, edge) and edge.tail != last.first,
+      edge => polygons.has(edge.polygon) and is_free(gluings, edge),
+    )
+  }
+}
+
+spec fn leaders_stay_in_piece(edges: [Edge], corners: [Int], groups: [Int]) -> Bool {
+  corners.size == edges.size and every i, leader in corners {
+    0 <= leader < edges.size
+      and corners[leader] == leader
+      and groups.get(edges[leader].polygon) == groups.get(edges[i].polygon)
+  }
+}
+
+// Corners only merge within a piece, as coloring each corner by its piece shows.
+proof fn merges_stay_in_piece(edges: [Edge], gluings: [Gluing], corners: [Int], groups: [Int]) {
+  require are_numbered(edges, groups.size)
+  require are_merged_corners(edges, gluings, corners), polygons_match(edges, gluings, groups)
+  claim leaders_stay_in_piece(edges, corners, groups)
+
+  colors = edges.map(edge => groups[edge.polygon])
+  prove corners_match(edges, gluings, colors)
+  prove follows_leaders(corners, colors)
+  prove follows_leaders(corners, corners)
+}
+
+proof fn one_leader_each(edges: [Edge], corners: [Int], polygons: [Int], found: [Int]) {
+  require corners.size == edges.size, every i, edge in edges { edge.tail == i }
+  require found.all_distinct(it => it)
+  require every corner in found {
+    edges.get(corner) is some(edge) and starts_at_leader(corners, polygons, edge)
+  }
+
+  require every edge in edges {
+    if starts_at_leader(corners, polygons, edge) { found.has(edge.tail) }
+  }
+
+  claim found.size == edges.count(edge => starts_at_leader(corners, polygons, edge))
+
+  leading = edges.filter(edge => starts_at_leader(corners, polygons, edge))
+  pigeonhole(leading, edge => edge.tail, found)
+  pigeonhole(found, it => it, leading.map(edge => edge.tail))
+}
