@@ -9,7 +9,7 @@ pub spec fn is_topology_of(sides: [Size], gluings: [Gluing], made: Topology) -> 
     and made.piece_groups.size == sides.size
     and are_connected_polygons(made.edges, gluings, made.piece_groups)
     and are_the_groups(made.piece_groups, made.pieces)
-    and every piece in made.pieces { has_counts(made.edges, gluings, made.corner_groups, piece) }
+    and every piece in made.pieces { is_described(made.edges, gluings, made.corner_groups, piece) }
 }
 
 // The edges go round each polygon in turn, and a polygon's last edge ends where its first starts.
@@ -56,6 +56,8 @@ pub spec fn corners_match(edges: [Edge], gluings: [Gluing], colors: [Int]) -> Bo
 
 // Straight is a … a⁻¹, where the two edges run opposite ways, and reversed is a … a.
 pub spec fn ends_match(edges: [Edge], gluing: Gluing, colors: [Int]) -> Bool {
+  opaque
+
   (some(one), some(other)) = (edges.get(gluing.first), edges.get(gluing.second)) else return false
   (from, to) = if gluing.twist is :straight {
     (other.head, other.tail)
@@ -90,10 +92,11 @@ pub spec fn is_group(groups: [Int], leader: Int, polygons: [Int]) -> Bool {
 }
 
 // A glued pair of edges counts once. So do merged corners, which have one leader between them.
-pub spec fn has_counts(edges: [Edge], gluings: [Gluing], corners: [Int], piece: Piece) -> Bool {
+pub spec fn is_described(edges: [Edge], gluings: [Gluing], corners: [Int], piece: Piece) -> Bool {
   piece.free_edges == count_free(edges, gluings, piece.polygons)
     and piece.edges == piece.free_edges + count_seams(edges, gluings, piece.polygons)
     and piece.corners == edges.count(edge => starts_at_leader(corners, piece.polygons, edge))
+    and piece.is_one_sided != can_be_oriented(edges, gluings, piece.polygons)
 }
 
 pub spec fn count_free(edges: [Edge], gluings: [Gluing], polygons: [Int]) -> Int {
@@ -110,4 +113,26 @@ pub spec fn count_seams(edges: [Edge], gluings: [Gluing], polygons: [Int]) -> In
 
 pub spec fn starts_at_leader(corners: [Int], polygons: [Int], edge: Edge) -> Bool {
   polygons.has(edge.polygon) and corners.get(edge.tail) == edge.tail
+}
+
+// ## One side or two
+// A piece is two-sided if some of its polygons can be turned over, so that no seam has a twist.
+
+pub spec fn can_be_oriented(edges: [Edge], gluings: [Gluing], polygons: [Int]) -> Bool {
+  any turned: List<Int> { undoes_twists(edges, gluings, polygons, turned) }
+}
+
+pub spec fn undoes_twists(
+  edges: [Edge],
+  gluings: [Gluing],
+  polygons: [Int],
+  turned: [Int],
+) -> Bool {
+  every gluing in gluings {
+    if edges.get(gluing.first) is some(one)
+        and edges.get(gluing.second) is some(other)
+        and polygons.has(one.polygon) {
+      (turned.has(one.polygon) == turned.has(other.polygon)) == (gluing.twist is :straight)
+    }
+  }
 }

@@ -2,9 +2,9 @@
 // reads a label, only how many sides each polygon has.
 import ./board { Board, Gluing }
 import ./definitions {
-  are_merged_corners, are_the_groups, corners_match, count_free, count_seams, ends_match,
-  follows_leaders, go_round, has_counts, is_free, is_group, is_in_place, is_topology_of,
-  polygons_match, starts_at_leader,
+  are_merged_corners, are_connected_polygons, are_the_groups, can_be_oriented, corners_match,
+  count_free, count_seams, ends_match, follows_leaders, go_round, is_described, is_free, is_group,
+  is_in_place, is_topology_of, polygons_match, starts_at_leader, undoes_twists,
 }
 import ./groups { Link, agrees_across, distinct, leaders, members }
 import ./surface { Surface }
@@ -86,25 +86,17 @@ fn work_out(sides: [Size], gluings: [Gluing]) -> Topology {
   edges = edges_of(sides)
   proof edges_are_numbered(sides, edges)
   free = free_edges(edges, gluings)
-  merges = gluings.flat_map(gluing => corner_links(edges, gluing))
-  prove every colors: List<Int> {
-    agrees_across(merges, colors) == corners_match(edges, gluings, colors)
-  }
-
-  joined = Joined {
-    corners: leaders(edges.size, merges),
-    polygons: leaders(sides.size, gluings.map(gluing => polygon_link(edges, gluing))),
-    faces: leaders(2 * sides.size, gluings.flat_map(gluing => face_links(edges, gluing))),
-    loops: leaders(edges.size, merges + free.map(edge => (edge.tail, edge.head))),
-  }
-
+  joined = Joined(sides.size, edges, free, gluings)
   proof merges_stay_in_piece(edges, gluings, joined.corners, joined.polygons)
   found = distinct(joined.polygons)
   pieces = found.map(leader => piece_led_by(leader, edges, free, joined))
+
   proof pieces_are_the_groups(joined.polygons, found, pieces)
-  prove every i in 0..pieces.size { has_counts(edges, gluings, joined.corners, pieces[i]) } by {
-    seams_pair_edges(edges, gluings, joined.polygons, found[i], pieces[i].polygons)
-    free_edges_are_counted(edges, gluings, free, pieces[i].polygons)
+  prove every i, piece in pieces { is_described(edges, gluings, joined.corners, piece) } by {
+    prove found.has(found[i]) and is_group(joined.polygons, found[i], piece.polygons)
+    free_edges_are_counted(edges, gluings, free, piece.polygons)
+    seams_pair_edges(edges, gluings, joined.polygons, found[i], piece.polygons)
+    sidedness_is_right(edges, gluings, joined.faces, joined.polygons, found[i], piece.polygons)
   }
 
   Topology { edges, corner_groups: joined.corners, piece_groups: joined.polygons, pieces }
@@ -112,6 +104,21 @@ fn work_out(sides: [Size], gluings: [Gluing]) -> Topology {
 
 // Each of these has a leader for each thing. `loops` groups the corners along each boundary.
 data Joined { corners: List<Int>, polygons: List<Int>, faces: List<Int>, loops: List<Int> }
+
+fn Joined.new(polygon_count: Size, edges: [Edge], free: [Edge], gluings: [Gluing]) -> Joined {
+  claim result.polygons.size == polygon_count and result.faces.size == 2 * polygon_count
+  claim are_merged_corners(edges, gluings, result.corners)
+  claim are_connected_polygons(edges, gluings, result.polygons)
+  claim are_joined_faces(edges, gluings, result.faces)
+
+  merges = all_corner_links(edges, gluings)
+  Joined {
+    corners: leaders(edges.size, merges),
+    polygons: leaders(polygon_count, gluings.map(gluing => polygon_link(edges, gluing))),
+    faces: leaders(2 * polygon_count, all_face_links(edges, gluings)),
+    loops: leaders(edges.size, merges + free.map(edge => (edge.tail, edge.head))),
+  }
+}
 
 fn piece_led_by(leader: Int, edges: [Edge], free: [Edge], joined: Joined) -> Piece {
   proved require are_numbered(edges, joined.polygons.size)
@@ -125,12 +132,13 @@ fn piece_led_by(leader: Int, edges: [Edge], free: [Edge], joined: Joined) -> Pie
   // It counts as closed just when none of the free edges is on one of its polygons.
   claim (result.free_edges == 0) == every edge in free { not result.polygons.has(edge.polygon) }
 
-  // These counts lead to `has_counts`.
+  // The lemmas get from these to the definitions.
   spec sides = edges.count(edge => result.polygons.has(edge.polygon))
   claim result.free_edges == free.count(edge => result.polygons.has(edge.polygon))
   claim result.edges == result.free_edges + (sides - result.free_edges) / 2
   claim result.corners
     == edges.count(edge => starts_at_leader(joined.corners, result.polygons, edge))
+  claim result.is_one_sided == (joined.faces.get(2 * leader) == joined.faces.get(2 * leader + 1))
 
   polygons = members(joined.polygons, leader)
   own = edges.filter(edge => joined.polygons[edge.polygon] == leader)
@@ -175,6 +183,14 @@ fn polygon_link(edges: [Edge], gluing: Gluing) -> Link {
   (edges[gluing.first].polygon, edges[gluing.second].polygon)
 }
 
+fn all_corner_links(edges: [Edge], gluings: [Gluing]) -> List<Link> {
+  claim every colors: List<Int> {
+    agrees_across(result, colors) == corners_match(edges, gluings, colors)
+  }
+
+  gluings.flat_map(gluing => corner_links(edges, gluing))
+}
+
 // Two polygons that meet face up run opposite ways along their seam, so each tail meets a head.
 fn corner_links(edges: [Edge], gluing: Gluing) -> List<Link> {
   claim every colors: List<Int> {
@@ -188,9 +204,21 @@ fn corner_links(edges: [Edge], gluing: Gluing) -> List<Link> {
   }
 }
 
+fn all_face_links(edges: [Edge], gluings: [Gluing]) -> List<Link> {
+  claim every colors: List<Int> {
+    agrees_across(result, colors) == faces_match(edges, gluings, colors)
+  }
+
+  gluings.flat_map(gluing => face_links(edges, gluing))
+}
+
 // Where an ant gets to by walking over the seam. A piece is one-sided if the ant can walk from a
 // polygon's front to its back.
 fn face_links(edges: [Edge], gluing: Gluing) -> List<Link> {
+  claim every colors: List<Int> {
+    agrees_across(result, colors) == faces_match_at(edges, gluing, colors)
+  }
+
   (one, other) = polygon_link(edges, gluing)
   match gluing.twist {
     :straight => [(front(one), front(other)), (back(one), back(other))]

@@ -134,3 +134,115 @@ proof fn one_leader_each(edges: [Edge], corners: [Int], polygons: [Int], found: 
   pigeonhole(leading, edge => edge.tail, found)
   pigeonhole(found, it => it, leading.map(edge => edge.tail))
 }
+
+// ## One side or two
+// The code asks whether an ant can walk from a polygon's front to its back, and the definition asks
+// whether turning polygons over can undo every twist.
+
+spec fn faces_match(edges: [Edge], gluings: [Gluing], colors: [Int]) -> Bool {
+  every gluing in gluings { faces_match_at(edges, gluing, colors) }
+}
+
+spec fn faces_match_at(edges: [Edge], gluing: Gluing, colors: [Int]) -> Bool {
+  opaque
+
+  (some(one), some(other)) = (edges.get(gluing.first), edges.get(gluing.second)) else return false
+  twist = if gluing.twist is :straight { 0 } else { 1 }
+  colors.get(2 * one.polygon) == colors.get(2 * other.polygon + twist)
+    and colors.get(2 * one.polygon + 1) == colors.get(2 * other.polygon + 1 - twist)
+}
+
+spec fn are_joined_faces(edges: [Edge], gluings: [Gluing], faces: [Int]) -> Bool {
+  faces_match(edges, gluings, faces) and every colors: List<Int> {
+    if colors.size == faces.size and faces_match(edges, gluings, colors) {
+      follows_leaders(faces, colors)
+    }
+  }
+}
+
+proof fn sidedness_is_right(
+  edges: [Edge],
+  gluings: [Gluing],
+  faces: [Int],
+  groups: [Int],
+  leader: Int,
+  polygons: [Int],
+) {
+  require are_numbered(edges, groups.size), are_connected_polygons(edges, gluings, groups)
+  require faces.size == 2 * groups.size, are_joined_faces(edges, gluings, faces)
+  require groups.has(leader), is_group(groups, leader, polygons)
+  claim (faces.get(2 * leader) == faces.get(2 * leader + 1))
+    != can_be_oriented(edges, gluings, polygons)
+
+  prove follows_leaders(groups, groups)
+  prove groups.get(leader) == leader
+  prove every turned: List<Int> {
+    if undoes_twists(edges, gluings, polygons, turned) {
+      faces[2 * leader] != faces[2 * leader + 1]
+    }
+  } by {
+    top_is_not_bottom(edges, gluings, faces, groups, leader, polygons, turned)
+  }
+
+  if faces[2 * leader] != faces[2 * leader + 1] {
+    two_sides_orient(edges, gluings, faces, groups, leader, polygons)
+  }
+}
+
+// Once the twists are undone, paint the piece's top. An ant that starts on paint stays on it.
+proof fn top_is_not_bottom(
+  edges: [Edge],
+  gluings: [Gluing],
+  faces: [Int],
+  groups: [Int],
+  leader: Int,
+  polygons: [Int],
+  turned: [Int],
+) {
+  require are_numbered(edges, groups.size), polygons_match(edges, gluings, groups)
+  require faces.size == 2 * groups.size, are_joined_faces(edges, gluings, faces)
+  require groups.get(leader) == leader, is_group(groups, leader, polygons)
+  require undoes_twists(edges, gluings, polygons, turned)
+  claim faces[2 * leader] != faces[2 * leader + 1]
+
+  paint = range_list(0, faces.size).map(face => {
+    Int(polygons.has(face / 2) and turned.has(face / 2) == (face % 2 == 1))
+  })
+
+  prove every polygon in 0..groups.size {
+    paint[2 * polygon] == Int(polygons.has(polygon) and not turned.has(polygon))
+      and paint[2 * polygon + 1] == Int(polygons.has(polygon) and turned.has(polygon))
+  }
+
+  prove faces_match(edges, gluings, paint)
+  prove follows_leaders(faces, paint)
+}
+
+// Turn over each polygon whose front isn't on the side that the leader's front is on.
+proof fn two_sides_orient(
+  edges: [Edge],
+  gluings: [Gluing],
+  faces: [Int],
+  groups: [Int],
+  leader: Int,
+  polygons: [Int],
+) {
+  require are_numbered(edges, groups.size), are_connected_polygons(edges, gluings, groups)
+  require faces.size == 2 * groups.size, faces_match(edges, gluings, faces)
+  require groups.get(leader) == leader, is_group(groups, leader, polygons)
+  require faces[2 * leader] != faces[2 * leader + 1]
+  claim can_be_oriented(edges, gluings, polygons)
+
+  (top, bottom) = (faces[2 * leader], faces[2 * leader + 1])
+  marks = range_list(0, groups.size).map(polygon => Int(lies_between(faces, polygon, top, bottom)))
+  prove polygons_match(edges, gluings, marks)
+  prove follows_leaders(groups, marks)
+  prove every polygon in polygons { lies_between(faces, polygon, top, bottom) }
+  turned = polygons.filter(polygon => faces.get(2 * polygon) != top)
+  prove undoes_twists(edges, gluings, polygons, turned)
+}
+
+spec fn lies_between(faces: [Int], polygon: Int, top: Int, bottom: Int) -> Bool {
+  (faces.get(2 * polygon) == top and faces.get(2 * polygon + 1) == bottom)
+    or (faces.get(2 * polygon) == bottom and faces.get(2 * polygon + 1) == top)
+}
