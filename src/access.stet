@@ -4,6 +4,7 @@ import calls
 import server/backend { User }
 import server/private_rows
 import ../share/surface { Target }
+import ./promises { is_visible }
 import ./roles { Role }
 import ./state { Game, Note, State }
 
@@ -11,6 +12,13 @@ fn is_tutor(user: User) -> Bool { user.role >= Role.tutor.rank() }
 
 // The games that the user may see, with their ids.
 pub fn games(db: State, user: User) -> List<(Text, Game)> {
+  claim every id: Text {
+    (any row in result { row.0 == id }) == is_visible(db, user, id)
+  }
+
+  claim every (id, saved) in result { db.games.row(id) == saved }
+  claim result.all_distinct(row => row.0)
+
   if is_tutor(user) { return db.games.all().to_list() }
   db.games.all_with_key(it => it.player, user.id).to_list()
 }

@@ -6,15 +6,25 @@ import ../share/surface { Target }
 import ../share/topology { Topology }
 import ./access
 import ./account
+import ./promises { is_visible }
 import ./state { Game, State }
 
 // The games that changed most recently come first.
 export query list(user: User, db: State) -> List<GameView> {
+  // A student's list has just the games that they play in, and a tutor's has every game.
+  claim succeeds and every id: Text {
+    (any shown in result { shown.id == id }) == is_visible(db, user, id)
+  }
+
+  claim succeeds and result.all_distinct(shown => shown.id)
+
   visible = access.games(db, user).sorted_by(((_, game)) => game.changed_at).reversed()
   visible.map(((id, game)) => view_of(db, user, id, game))
 }
 
 export query one(user: User, db: State, id: Text) -> GameView {
+  claim succeeds == is_visible(db, user, id)
+
   view_of(db, user, id, access.game(db, user, id))
 }
 

@@ -3,6 +3,7 @@ import calls
 import server/backend { Tx, User }
 import ./access
 import ./account
+import ./promises { is_visible }
 import ./state { Note, State }
 
 pub type NoteText = state.NoteText
@@ -18,6 +19,12 @@ pub data NoteView {
 
 // In the order of their moves, and then oldest first.
 export query list(user: User, db: State, game_id: Text) -> List<NoteView> {
+  // Whoever may see a game may read its notes, and is sent none from another game.
+  claim succeeds == is_visible(db, user, game_id)
+  claim if succeeds {
+    every note in result { db.notes.row((game_id, note.id))?.text == note.text }
+  }
+
   shown = access.notes(db, user, game_id).map((((_, id), note)) => NoteView {
     id,
     move: note.move,
