@@ -77,6 +77,24 @@ pub fn known_targets(db: State, user: User, id: Str) -> (Target?, Target?) {
   if user.id == saved.first_id { (targets.first, none) } else { (none, targets.second) }
 }
 
+// A game, with as much of its targets as one user may know.
+pub data KnownGame { id: Text, game: Game, targets: (Target?, Target?) }
+
+pub fn known_game(db: State, user: User, id: Str) -> KnownGame {
+  KnownGame { id, game: game(db, user, id), targets: known_targets(db, user, id) }
+}
+
+pub fn known_games(db: State, user: User) -> List<KnownGame> {
+  claim every id: Text {
+    (any known in result { known.id == id }) == is_visible(db, user, id)
+  }
+
+  claim result.all_distinct(known => known.id)
+
+  games(db, user)
+    .map(((id, saved)) => KnownGame { id, game: saved, targets: known_targets(db, user, id) })
+}
+
 // ## Notes
 // Whoever may see a game may read its notes.
 

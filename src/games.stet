@@ -1,11 +1,14 @@
 // What the page is told about games.
+//
+// Only the queries have the State. Their helpers get just the names and what the user may know, so
+// they have no secret to give away, and the proofs in secrecy.stet needn't look inside them.
 import server/backend { User }
 import ../share/game_view { GameView, Player, Secret }
 import ../share/scoring { Status }
 import ../share/surface { Target }
 import ../share/topology { Topology }
-import ./access
-import ./account
+import ./access { KnownGame }
+import ./account { Names }
 import ./promises { is_visible }
 import ./state { Game, State }
 
@@ -18,22 +21,47 @@ export query list(user: User, db: State) -> List<GameView> {
 
   claim succeeds and result.all_distinct(shown => shown.id)
 
-  visible = access.games(db, user).sorted_by(((_, game)) => game.changed_at).reversed()
-  visible.map(((id, game)) => view_of(db, user, id, game))
+  listing(db.names, user, access.known_games(db, user))
 }
 
 export query one(user: User, db: State, id: Text) -> GameView {
   claim succeeds == is_visible(db, user, id)
 
-  view_of(db, user, id, access.game(db, user, id))
+  view_of(db.names, user, access.known_game(db, user, id))
 }
 
-fn view_of(db: State, user: User, id: Str, game: Game) -> GameView {
-  (first, second) = with_points(game, access.known_targets(db, user, id))
+fn listing(names: Names, user: User, games: [KnownGame]) -> List<GameView> {
+  claim every shown in result {
+    any known in games { shown.id == known.id }
+  }
+
+  claim every known in games {
+    any shown in result { shown.id == known.id }
+  }
+
+  claim if games.all_distinct(known => known.id) { result.all_distinct(shown => shown.id) }
+
+  newest_first(games).map(known => view_of(names, user, known))
+}
+
+fn newest_first(games: [KnownGame]) -> List<KnownGame> {
+  claim is_permutation(result, games)
+
+  games.sorted_by(known => known.game.changed_at).reversed()
+}
+
+fn view_of(names: Names, user: User, known: KnownGame) -> GameView {
+  claim result.id == known.id
+
+  KnownGame { id, game, targets } = known
+  (first, second) = with_points(game, targets)
   GameView {
     id,
-    tutor: account.name_of(db, game.tutor_id),
-    players: [player(db, user, game.first_id, first), player(db, user, game.second_id, second)],
+    tutor: account.name_of(names, game.tutor_id),
+    players: [
+      player(names, user, game.first_id, first),
+      player(names, user, game.second_id, second),
+    ],
     board: game.board,
     status: status_of(game, first, second),
     changed_at: game.changed_at,
@@ -48,8 +76,8 @@ fn with_points(game: Game, targets: (Target?, Target?)) -> (Secret?, Secret?) {
   (first, second)
 }
 
-fn player(db: State, user: User, id: Str, secret: Secret?) -> Player {
-  Player { id, name: account.name_of(db, id), is_me: id == user.id, secret }
+fn player(names: Names, user: User, id: Str, secret: Secret?) -> Player {
+  Player { id, name: account.name_of(names, id), is_me: id == user.id, secret }
 }
 
 fn status_of(game: Game, first: Secret?, second: Secret?) -> Status {

@@ -28,7 +28,7 @@ export query list(user: User, db: State, game_id: Text) -> List<NoteView> {
   shown = access.notes(db, user, game_id).map((((_, id), note)) => NoteView {
     id,
     move: note.move,
-    author: account.name_of(db, note.author_id),
+    author: account.name_of(db.names, note.author_id),
     text: note.text,
     written_at: note.written_at,
     may_remove: access.may_remove(user, note),

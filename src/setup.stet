@@ -18,7 +18,7 @@ pub data Assignment { student_id: Text, target: Target }
 export query students(_: Staff) -> List<Student> {
   database.members().list().items.filter(can_play).map(member => Student {
     id: member.id,
-    name: account.name_of(database.state(), member.id),
+    name: account.name_of(database.state().names, member.id),
     email: member.name,
   })
 }
