@@ -4,7 +4,7 @@ import calls
 import server/backend { User }
 import server/private_rows
 import ../share/surface { Target }
-import ./promises { is_visible }
+import ./promises { are_targets_due, is_visible }
 import ./roles { Role }
 import ./state { Game, Note, State }
 
@@ -63,6 +63,8 @@ pub fn game_to_stop(db: State, user: User, id: Str) -> Game {
 
 // The first and the second student's targets, as far as the user may know them.
 pub fn known_targets(db: State, user: User, id: Str) -> (Target?, Target?) {
+  claim are_targets_due(db, user, id, result)
+
   // Until the end, neither student is given the other's, whatever their role.
   claim if db.games.row(id) is some(saved) and not saved.is_over() {
     (user.id != saved.second_id or result.0 is none)
@@ -90,6 +92,9 @@ pub fn known_games(db: State, user: User) -> List<KnownGame> {
   }
 
   claim result.all_distinct(known => known.id)
+  claim every known in result {
+    db.games.row(known.id) == known.game and are_targets_due(db, user, known.id, known.targets)
+  }
 
   games(db, user)
     .map(((id, saved)) => KnownGame { id, game: saved, targets: known_targets(db, user, id) })

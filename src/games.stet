@@ -9,7 +9,7 @@ import ../share/surface { Target }
 import ../share/topology { Topology }
 import ./access { KnownGame }
 import ./account { Names }
-import ./promises { is_visible }
+import ./promises { is_scored, is_status, is_true_view, is_visible, shows_game, targets_in }
 import ./state { Game, State }
 
 // The games that changed most recently come first.
@@ -20,19 +20,21 @@ export query list(user: User, db: State) -> List<GameView> {
   }
 
   claim succeeds and result.all_distinct(shown => shown.id)
+  claim succeeds and every shown in result { is_true_view(db, user, shown) }
 
   listing(db.names, user, access.known_games(db, user))
 }
 
 export query one(user: User, db: State, id: Text) -> GameView {
   claim succeeds == is_visible(db, user, id)
+  claim if succeeds { result.id == id and is_true_view(db, user, result) }
 
   view_of(db.names, user, access.known_game(db, user, id))
 }
 
 fn listing(names: Names, user: User, games: [KnownGame]) -> List<GameView> {
   claim every shown in result {
-    any known in games { shown.id == known.id }
+    any known in games { shows(shown, user, known) }
   }
 
   claim every known in games {
@@ -50,8 +52,14 @@ fn newest_first(games: [KnownGame]) -> List<KnownGame> {
   games.sorted_by(known => known.game.changed_at).reversed()
 }
 
+spec fn shows(shown: GameView, user: User, known: KnownGame) -> Bool {
+  shown.id == known.id
+    and targets_in(shown) == known.targets
+    and shows_game(shown, user, known.game)
+}
+
 fn view_of(names: Names, user: User, known: KnownGame) -> GameView {
-  claim result.id == known.id
+  claim shows(result, user, known)
 
   KnownGame { id, game, targets } = known
   (first, second) = with_points(game, targets)
@@ -70,6 +78,9 @@ fn view_of(names: Names, user: User, known: KnownGame) -> GameView {
 }
 
 fn with_points(game: Game, targets: (Target?, Target?)) -> (Secret?, Secret?) {
+  claim (result.0?.target, result.1?.target) == targets
+  claim is_scored(result.0, game.board) and is_scored(result.1, game.board)
+
   pieces = Topology(game.board).pieces
   first = targets.0.map(target => Secret { target, points: scoring.points(pieces, target) })
   second = targets.1.map(target => Secret { target, points: scoring.points(pieces, target) })
@@ -81,6 +92,8 @@ fn player(names: Names, user: User, id: Str, secret: Secret?) -> Player {
 }
 
 fn status_of(game: Game, first: Secret?, second: Secret?) -> Status {
+  claim is_status(result, game, first, second)
+
   if game.is_stopped { return :stopped }
   if not game.is_over() { return :to_move(game.board.gluings.size % 2) }
   (some(firsts), some(seconds)) = (first, second) else panic("the end reveals both targets")
