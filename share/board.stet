@@ -5,6 +5,8 @@
 import bytes { Bytes }
 import json { Json }
 
+part proofs/board
+
 pub const max_polygons = 6
 pub const min_sides = 2
 pub const max_sides = 10
@@ -83,4 +85,26 @@ pub fn Board.after(self, moves: Size) -> Board {
   require moves <= @gluings.size
 
   Board { polygons: copy @polygons, gluings: copy @gluings[..moves] }
+}
+
+// Each gluing uses up two edges, so counting the gluings tells whether any edge is free.
+pub proof fn free_edges_are_left(board: Board) {
+  claim (2 * board.gluings.size < count_edges(board.polygons))
+    == any edge: Int { board.is_free(edge) }
+
+  edges = range_list(0, count_edges(board.polygons))
+  count_unused(count_edges(board.polygons), board.gluings)
+  count_range(edges, edge => is_unused(board.gluings, edge))
+  prove every edge: Int {
+    board.is_free(edge) == (0 <= edge < edges.size and is_unused(board.gluings, edges[edge]))
+  }
+}
+
+// This is what a Board claims of its gluings, for proofs that have only those.
+pub spec fn share_no_edge(gluings: [Gluing]) -> Bool {
+  every later, gluing in gluings {
+    gluing.first != gluing.second and every earlier in 0..later {
+      not gluings[earlier].has(gluing.first) and not gluings[earlier].has(gluing.second)
+    }
+  }
 }

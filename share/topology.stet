@@ -1,6 +1,6 @@
 // What a board's gluings have made: which corners have merged, and what each piece is. Nothing here
 // reads a label, only how many sides each polygon has.
-import ./board { Board, Gluing }
+import ./board { Board, Gluing, share_no_edge }
 import ./definitions {
   are_merged_corners, are_connected_polygons, are_the_groups, can_be_oriented, corners_match,
   count_free, count_seams, ends_match, follows_leaders, go_round, is_described, is_free, is_group,

@@ -2,7 +2,7 @@
 // proved to keep to this. It calls nothing in access.stet, so a slip there can't change it too.
 import server/backend { User }
 import server/private_rows
-import ../share/board { Board }
+import ../share/board { Board, Gluing }
 import ../share/game_view { GameView, Player, Secret }
 import ../share/scoring { Status }
 import ../share/surface { Target }
@@ -87,4 +87,16 @@ pub spec fn is_status(status: Status, game: Game, first: Secret?, second: Secret
     :drawn => firsts == seconds
     else => false
   }
+}
+
+// ## Changes
+
+pub spec fn is_legal_move(game: Game, user: User, moves_seen: Int, gluing: Gluing) -> Bool {
+  made = game.board.gluings.size
+  not game.is_stopped
+    and (if made % 2 == 0 { user.id == game.first_id } else { user.id == game.second_id })
+    and moves_seen == made
+    and gluing.first != gluing.second
+    and game.board.is_free(gluing.first)
+    and game.board.is_free(gluing.second)
 }

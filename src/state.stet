@@ -28,6 +28,10 @@ pub fn Game.is_over(self) -> Bool {
   // The rules and the code both call this, so it has a claim of its own.
   claim result == (@is_stopped or 2 * @board.gluings.size >= @board.polygons.sum(it => it.size))
 
+  // It neither ends while an edge is free, nor waits for a move once none is.
+  claim result == (@is_stopped or every edge: Int { not @board.is_free(edge) })
+
+  proof board.free_edges_are_left(@board)
   @is_stopped or @board.is_complete()
 }
 

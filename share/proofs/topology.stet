@@ -56,15 +56,6 @@ proof fn free_edges_are_counted(edges: [Edge], gluings: [Gluing], free: [Edge], 
   claim free.count(edge => polygons.has(edge.polygon)) == count_free(edges, gluings, polygons)
 }
 
-// This is what a Board claims of its gluings.
-spec fn share_no_edge(gluings: [Gluing]) -> Bool {
-  every later, gluing in gluings {
-    gluing.first != gluing.second and every earlier in 0..later {
-      not gluings[earlier].has(gluing.first) and not gluings[earlier].has(gluing.second)
-    }
-  }
-}
-
 // Each gluing takes two free edges from one piece, and none from any other.
 proof fn seams_pair_edges(
   edges: [Edge],
