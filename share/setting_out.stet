@@ -4,11 +4,26 @@ import ./surface { Target }
 
 // Why a game can't be played on these polygons, or none if it can.
 pub fn problem_with(polygons: [Polygon]) -> Text? {
+  claim (result is none)
+    == (1 <= polygons.size <= 6
+      and polygons.sum(polygon => polygon.size) % 2 == 0
+      and have_own_labels(polygons))
+
   if not (1 <= polygons.size <= max_polygons) { return "Set out 1 to {max_polygons} polygons." }
 
   var seen = Set<Text>()
-  for polygon in polygons {
-    for label in polygon {
+  for done, polygon in polygons {
+    invariant have_own_labels(polygons[..done])
+    invariant every text: Text { seen.has(text) == is_used(polygons[..done], text) }
+
+    for side, label in polygon {
+      invariant polygon[..side].all_distinct(it => it)
+      invariant every i in 0..side { not is_used(polygons[..done], polygon[i]) }
+      invariant every text: Text {
+        seen.has(text)
+          == (is_used(polygons[..done], text) or any i in 0..side { polygon[i] == text })
+      }
+
       if seen.has(label) {
         return "Two edges are labeled {label}. Give each edge its own label."
       }
@@ -23,6 +38,20 @@ pub fn problem_with(polygons: [Polygon]) -> Text? {
   }
 
   none
+}
+
+// No label comes twice, on one polygon or on two.
+spec fn have_own_labels(polygons: [Polygon]) -> Bool {
+  every i, polygon in polygons {
+    polygon.all_distinct(label => label)
+      and every label in polygon { not is_used(polygons[..i], label) }
+  }
+}
+
+spec fn is_used(polygons: [Polygon], text: Str) -> Bool {
+  any polygon in polygons {
+    any label in polygon { label == text }
+  }
 }
 
 // Whether some way of gluing these polygons makes the target. Corners minus edges plus faces is

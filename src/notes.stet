@@ -45,6 +45,12 @@ export mutation add(
   move: Size,
   text: NoteText,
 ) {
+  claim succeeds
+    == (is_visible(old db, user, game_id)
+      and (old db).games.row(game_id) is some(saved)
+      and saved.is_over()
+      and move <= saved.board.gluings.size)
+
   game = access.game_to_discuss(db, user, game_id)
   if move > game.board.gluings.size { fail calls.invalid("This game has no move {move}.") }
   db.notes.insert((game_id, tx.new_id()), Note {
@@ -57,6 +63,10 @@ export mutation add(
 
 // A note can't be edited, so its id is enough to say what the person saw.
 export mutation remove(user: User, edit db: State, game_id: Text, id: Text) {
+  claim succeeds
+    == (is_visible(old db, user, game_id)
+      and (old db).notes.row((game_id, id))?.author_id == user.id)
+
   access.check_own_note(db, user, game_id, id)
   db.notes.remove((game_id, id))
 }

@@ -7,6 +7,7 @@ import ../share/board { Board, Polygon }
 import ../share/setting_out
 import ../share/surface { Target }
 import ./account
+import ./promises { saved_targets }
 import ./roles { Role }
 import ./state { database, Game, State, Targets }
 
@@ -32,6 +33,23 @@ export mutation start(
   first: Assignment,
   second: Assignment,
 ) -> Text {
+  claim succeeds
+    == (setting_out.problem_with(polygons) is none
+      and first.student_id != second.student_id
+      and first.target != second.target
+      and may_be_given(old tx, polygons, first)
+      and may_be_given(old tx, polygons, second))
+
+  // The game has the polygons that were set out, and each student the target that they were given.
+  claim if succeeds {
+    db.games.row(result) is some(saved)
+      and saved_targets(db, result) is some(targets)
+      and saved.board.polygons == polygons
+      and not saved.is_stopped
+      and (saved.first_id, targets.first) == (first.student_id, first.target)
+      and (saved.second_id, targets.second) == (second.student_id, second.target)
+  }
+
   if setting_out.problem_with(polygons) is some(problem) { fail calls.invalid(problem) }
   if first.student_id == second.student_id { fail calls.invalid("Choose two different students.") }
   if first.target == second.target { fail calls.invalid("Give the students different targets.") }
@@ -50,6 +68,15 @@ export mutation start(
   db.games.insert(id, game)
   db.targets.insert(id, Private(id, Targets { first: first.target, second: second.target }))
   id
+}
+
+// Whether `can_make` is right is only tested.
+spec fn may_be_given(tx: Tx, polygons: [Polygon], assignment: Assignment) -> Bool {
+  assignment.student_id != tx.user_id
+    and tx.members.get(assignment.student_id) is some(member)
+    and member.role == Role.student.rank()
+    and not (member.disabled or member.invited)
+    and setting_out.can_make(polygons, assignment.target)
 }
 
 fn check_assignment(tx: Tx, polygons: [Polygon], assignment: Assignment) {
