@@ -1,3 +1,4 @@
+import sim
 import tasks
 import server/scenarios { kill, start }
 import ../share/board { reversed, straight }
@@ -70,7 +71,9 @@ test "only a tutor who isn't playing can stop a game, which reveals its targets"
   })
 }
 
-test "of several moves that are sent at once for one turn, just one is made" {
+// A scene this long gets only 10 orders of its tasks. With a seed, it gets another for each of 128.
+test "of several moves that are sent at once for one turn, just one is made" (_seed: sim.Seed) {
+  set_time_limit(2m)
   play(() => {
     room = Classroom()
     id = room.game("a b c d e f")
@@ -81,12 +84,14 @@ test "of several moves that are sent at once for one turn, just one is made" {
         i => movers[i].post_call(Server.moves.glue(id, 0, straight(2 * i, 2 * i + 1))),
       )
       expect replies.count(reply => reply.status() == 200) == 1 and replies[2].status() != 200
-      expect gluings(room, id).size == 1
+      expect gluings(room, id)
+        == [if replies[0].status() == 200 { straight(0, 1) } else { straight(2, 3) }]
     })
   })
 }
 
-test "if the last move and a stop come at once, just one of them counts" {
+test "if the last move and a stop come at once, just one of them counts" (_seed: sim.Seed) {
+  set_time_limit(2m)
   play(() => {
     room = Classroom()
     id = room.game("a b", :sphere, :projective_plane)
