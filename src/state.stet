@@ -161,9 +161,10 @@ pub State is saved_state.Stored {
   }
 
   fn invariants(before: State, after: State, edit checks: saved_state.Checks) {
-    // Only a new game is tested, since the rules never let its targets be removed.
+    // Only a new game is tested, since the rules never let its targets be removed. With any other
+    // owner they couldn't be read, and each list that has the game would panic.
     has_targets = after.games.all_changes(before.games, (id, was, _) => {
-      was is not none or after.targets.has(id)
+      was is not none or after.targets.get(id)?.owner == id
     })
 
     kept_has_targets = checks.keeps_rule("every game has targets", has_targets)

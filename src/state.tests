@@ -57,6 +57,12 @@ test "every game has targets, which never change" {
   expect not is_allowed("tess", :tutor, State {}, changed)
 }
 
+test "a game's targets belong to that game" {
+  var misfiled = state_with(new_game())
+  misfiled.targets.put("1", Private("2", Targets { first: :torus, second: :sphere }))
+  expect not is_allowed("tess", :tutor, State {}, misfiled)
+}
+
 fn may_change(user_id: Str, role: Role, was: Game, game: Game) -> Bool {
   is_allowed(user_id, role, state_with(was), state_with(game))
 }
