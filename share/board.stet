@@ -83,6 +83,7 @@ pub fn Board.free_edges(self) -> List<Size> {
 // The board as it was after this many moves.
 pub fn Board.after(self, moves: Size) -> Board {
   require moves <= @gluings.size
+  claim result.polygons == @polygons and result.gluings == @gluings[..moves]
 
   Board { polygons: copy @polygons, gluings: copy @gluings[..moves] }
 }

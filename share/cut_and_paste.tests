@@ -96,7 +96,7 @@ fn Patch.piece(self) -> Piece {
   }
 }
 
-fn sewn_pieces(board: Board) -> List<Piece> {
+pub fn sewn_pieces(board: Board) -> List<Piece> {
   var patches = List<Patch>(), start = 0
   for i, polygon in board.polygons {
     rim = List.filled_by(polygon.size, side => Letter { edge: start + side, is_forward: true })

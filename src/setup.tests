@@ -1,5 +1,6 @@
+import json
 import server/scenarios
-import ./account { joined }
+import ./account { joined, signed_in }
 import ./classroom { Classroom }
 import ./main { play }
 import ./games
@@ -16,6 +17,19 @@ test "a game is listed for its students and the tutors, and for nobody else" {
     }
 
     expect joined("cy").send(Server.games.list()).is_empty()
+  })
+}
+
+test "a change of role changes which games someone sees, even those that they set up" {
+  play(() => {
+    (room, admin) = (Classroom(), signed_in("admin"))
+    (cy, cy_id) = people.invited("Cy")
+    id = room.game("a b c d")
+    admin.send(Server.people.set_role(room.tess_id, :student))
+    admin.send(Server.people.set_role(cy_id, :tutor))
+    expect room.tess.send(Server.games.list()).is_empty()
+    expect room.tess.send(Server.games.one(id)) fails e and e.kind is :not_found
+    expect cy.send(Server.games.list()).map(game => game.id) == [id]
   })
 }
 
@@ -38,6 +52,29 @@ test "a tutor is told what's wrong with the polygons or the targets" {
     too_few = "These polygons have too few edges for the target Double torus."
     expect room.game("a b c d", :double_torus, :torus) fails e and e.message == too_few
     expect room.game("a b c d", :torus, :double_torus) fails e and e.message == too_few
+  })
+}
+
+// The page's types can't hold a bad polygon, so this sends the JSON itself.
+fn status_for(room: Classroom, labels: [Text]) -> Int {
+  body = json.fill(
+    `{"polygons": [?, ?], "first": {"student_id": ?, "target": "sphere"}, "second": {"student_id": ?, "target": "projective_plane"}}`,
+    labels,
+    ["x", "y", "z"][..2 + labels.size % 2],  // so that the edges are even
+    room.ann_id,
+    room.bo_id,
+  )
+  room.tess.post("/_calls/setup/start", body).status()
+}
+
+test "the server itself limits a label's characters and a polygon's edges" {
+  play(() => {
+    room = Classroom()
+    for label in ["A", "abc", "αβγ"] { expect status_for(room, ["a", label]) == 200 }
+    for label in ["", "abcd", "b c", "b,c"] { expect status_for(room, ["a", label]) == 400 }
+    for (sides, status) in [(1, 400), (2, 200), (10, 200), (11, 400)] {
+      expect status_for(room, List.filled_by(sides, side => "{side}")) == status
+    }
   })
 }
 
