@@ -96,9 +96,6 @@ pub proof fn free_edges_are_left(board: Board) {
   edges = range_list(0, count_edges(board.polygons))
   count_unused(count_edges(board.polygons), board.gluings)
   count_range(edges, edge => is_unused(board.gluings, edge))
-  prove every edge: Int {
-    board.is_free(edge) == (0 <= edge < edges.size and is_unused(board.gluings, edges[edge]))
-  }
 }
 
 // This is what a Board claims of its gluings, for proofs that have only those.

@@ -17,7 +17,7 @@ pub spec fn go_round(sides: [Size], edges: [Edge]) -> Bool {
   edges.size == sides.sum() and every i, edge in edges { is_in_place(sides, i, edge) }
 }
 
-pub spec fn is_in_place(sides: [Size], number: Int, edge: Edge) -> Bool {
+spec fn is_in_place(sides: [Size], number: Int, edge: Edge) -> Bool {
   if not (0 <= edge.polygon < sides.size) { return false }
   start = sides[..edge.polygon].sum()
   end = start + sides[edge.polygon]

@@ -21,7 +21,7 @@ pub fn leaders(size: Size, links: [Link]) -> List<Int> {
 
 // Linked things are in one group. And things are in one group only if a chain of links joins them:
 // however they're colored, if the two ends of each link match, each thing has its leader's color.
-pub spec fn is_grouping(size: Int, links: [Link], groups: [Int]) -> Bool {
+spec fn is_grouping(size: Int, links: [Link], groups: [Int]) -> Bool {
   groups.size == size
     and (every i in 0..size { 0 <= groups[i] <= i and groups[groups[i]] == groups[i] })
     and agrees_across(links, groups)

@@ -13,9 +13,6 @@ pub fn problem_with(polygons: [Polygon]) -> Text? {
 
   var seen = Set<Text>()
   for done, polygon in polygons {
-    invariant have_own_labels(polygons[..done])
-    invariant every text: Text { seen.has(text) == is_used(polygons[..done], text) }
-
     for side, label in polygon {
       invariant polygon[..side].all_distinct(it => it)
       invariant every i in 0..side { not is_used(polygons[..done], polygon[i]) }

@@ -4,7 +4,7 @@ import ./board { Board, Gluing, share_no_edge }
 import ./definitions {
   are_merged_corners, are_connected_polygons, are_the_groups, can_be_oriented, corners_match,
   count_free, count_seams, ends_match, follows_leaders, go_round, is_described, is_free, is_group,
-  is_in_place, is_topology_of, polygons_match, starts_at_leader, undoes_twists,
+  is_topology_of, polygons_match, starts_at_leader, undoes_twists,
 }
 import ./groups { Link, agrees_across, distinct, leaders, members }
 import ./surface { Surface }
@@ -84,7 +84,6 @@ fn work_out(sides: [Size], gluings: [Gluing]) -> Topology {
   claim is_topology_of(sides, gluings, result)
 
   edges = edges_of(sides)
-  proof edges_are_numbered(sides, edges)
   free = free_edges(edges, gluings)
   joined = Joined(sides.size, edges, free, gluings)
   proof merges_stay_in_piece(edges, gluings, joined.corners, joined.polygons)
@@ -93,7 +92,6 @@ fn work_out(sides: [Size], gluings: [Gluing]) -> Topology {
 
   proof pieces_are_the_groups(joined.polygons, found, pieces)
   prove every i, piece in pieces { is_described(edges, gluings, joined.corners, piece) } by {
-    prove found.has(found[i]) and is_group(joined.polygons, found[i], piece.polygons)
     free_edges_are_counted(edges, gluings, free, piece.polygons)
     seams_pair_edges(edges, gluings, joined.polygons, found[i], piece.polygons)
     sidedness_is_right(edges, gluings, joined.faces, joined.polygons, found[i], piece.polygons)

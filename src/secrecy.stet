@@ -80,7 +80,6 @@ proof fn knows_the_same_games(one: State, other: State, user: User, swap: Swap) 
 
   if access.known_games(one, user) returns before
       and access.known_games(other, user) returns after {
-    prove before.size == after.size
     prove every i in 0..before.size { identical(before[i], after[i]) } by {
       knows_the_same_targets(one, other, user, swap, before[i].id)
     }

@@ -14,7 +14,6 @@ proof fn count_unused(edge_count: Int, gluings: [Gluing]) {
   if gluings.last() is some(last) {
     (edges, earlier) = (range_list(0, edge_count), gluings[..gluings.size - 1])
     count_unused(edge_count, earlier)
-    prove is_unused(earlier, last.first) and is_unused(earlier, last.second)
     count_differs_at(
       edges,
       last.first,

@@ -6,17 +6,6 @@ proof fn pieces_are_the_groups(groups: [Int], found: [Int], pieces: [Piece]) {
   require pieces.size == found.size
   require every i, piece in pieces { is_group(groups, found[i], piece.polygons) }
   claim are_the_groups(groups, pieces)
-
-  prove every polygon in 0..groups.size {
-    pieces.count(piece => piece.polygons.has(polygon)) == 1
-  } by {
-    prove found.has(groups[polygon])
-    if found.find(groups[polygon]) is some(at) {
-      count_differs_at(pieces, at, piece => piece.polygons.has(polygon), _ => false)
-    }
-  }
-
-  prove every i in 0..found.size { found.has(found[i]) and groups.has(found[i]) }
 }
 
 // An edge has its own number, and ends at a corner of its own polygon.
@@ -26,26 +15,6 @@ spec fn are_numbered(edges: [Edge], polygon_count: Int) -> Bool {
       and 0 <= edge.polygon < polygon_count
       and 0 <= edge.head < edges.size
       and edges[edge.head].polygon == edge.polygon
-  }
-}
-
-proof fn edges_are_numbered(sides: [Size], edges: [Edge]) {
-  require go_round(sides, edges)
-  claim are_numbered(edges, sides.size)
-
-  prove every edge in edges {
-    0 <= edge.head < edges.size and edges[edge.head].polygon == edge.polygon
-  } by {
-    ends_before(sides, edge.polygon, sides.size)
-    prove 0 <= edge.head < edges.size and is_in_place(sides, edge.head, edges[edge.head])
-    ends_before(sides, edge.polygon, edges[edge.head].polygon)
-    ends_before(sides, edges[edge.head].polygon, edge.polygon)
-  }
-}
-
-proof fn ends_before(sides: [Size], earlier: Int, later: Int) {
-  claim if 0 <= earlier < later <= sides.size {
-    sides[..earlier].sum() + sides[earlier] <= sides[..later].sum()
   }
 }
 
@@ -72,7 +41,8 @@ proof fn seams_pair_edges(
   if gluings.last() is some(last) {
     earlier = gluings[..gluings.size - 1]
     seams_pair_edges(edges, earlier, groups, leader, polygons)
-    prove is_free(earlier, edges[last.first]) and is_free(earlier, edges[last.second])
+
+    // The last gluing takes its first edge, and then its second.
     count_differs_at(
       edges,
       last.first,
@@ -165,8 +135,6 @@ proof fn sidedness_is_right(
   claim (faces.get(2 * leader) == faces.get(2 * leader + 1))
     != can_be_oriented(edges, gluings, polygons)
 
-  prove follows_leaders(groups, groups)
-  prove groups.get(leader) == leader
   prove every turned: List<Int> {
     if undoes_twists(edges, gluings, polygons, turned) {
       faces[2 * leader] != faces[2 * leader + 1]
@@ -205,8 +173,8 @@ proof fn top_is_not_bottom(
       and paint[2 * polygon + 1] == Int(polygons.has(polygon) and turned.has(polygon))
   }
 
+  // Paint meets paint at every seam.
   prove faces_match(edges, gluings, paint)
-  prove follows_leaders(faces, paint)
 }
 
 // Turn over each polygon whose front isn't on the side that the leader's front is on.
@@ -227,6 +195,8 @@ proof fn two_sides_orient(
   (top, bottom) = (faces[2 * leader], faces[2 * leader + 1])
   marks = range_list(0, groups.size).map(polygon => Int(lies_between(faces, polygon, top, bottom)))
   prove polygons_match(edges, gluings, marks)
+
+  // The piece is connected, so all its polygons have the same two sides as its leader.
   prove follows_leaders(groups, marks)
   prove every polygon in polygons { lies_between(faces, polygon, top, bottom) }
   turned = polygons.filter(polygon => faces.get(2 * polygon) != top)
