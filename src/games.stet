@@ -32,7 +32,7 @@ export query one(user: User, db: State, id: Text) -> GameView {
   view_of(db.names, user, access.known_game(db, user, id))
 }
 
-fn listing(names: Names, user: User, games: [KnownGame]) -> List<GameView> {
+fn listing(names: Names, user: User, take games: List<KnownGame>) -> List<GameView> {
   claim every shown in result {
     any known in games { shows(shown, user, known) }
   }
@@ -46,10 +46,12 @@ fn listing(names: Names, user: User, games: [KnownGame]) -> List<GameView> {
   newest_first(games).map(known => view_of(names, user, known))
 }
 
-fn newest_first(games: [KnownGame]) -> List<KnownGame> {
-  claim is_permutation(result, games)
+fn newest_first(take games: List<KnownGame>) -> List<KnownGame> {
+  claim is_permutation(result, old games)
 
-  games.sorted_by(known => known.game.changed_at).reversed()
+  games.sort_by(known => known.game.changed_at)
+  games.reverse()
+  games
 }
 
 spec fn shows(shown: GameView, user: User, known: KnownGame) -> Bool {
