@@ -17,6 +17,7 @@ The brief leaves these open. Each has the answer that the app uses today.
 - A student sees only the games that they play in.
 - A tutor sees every game, move by move. An admin is a tutor who also gives out roles.
 - Only a tutor sets up a game or stops one, and never one that they play in.
+- A student is always told their own target, and the end reveals both.
 - Nobody learns their opponent's target before the end, even if they're made a tutor meanwhile.
   The opponent's points are hidden too, since a point would give the target away.
 - Nobody writes a note in someone else's name, or removes someone else's.
@@ -24,6 +25,7 @@ The brief leaves these open. Each has the answer that the app uses today.
 ### The game
 - Each edge is glued at most once, and never to itself.
 - The two students take turns. A turn is one gluing, and nobody can take it for them.
+- Every legal move is accepted, and is saved as it was asked for.
 - A move is never changed or taken back, and a game is never removed.
 - A game's polygons, students and targets never change. The students differ, and so do the targets.
 - Nothing is glued once a game is over.

@@ -9,17 +9,24 @@ Open http://127.0.0.1:8081 and sign in. The admin is a tutor, and can appoint ot
 NOTES.md has the rules, and what was decided where the brief is silent. The topology is in share/, which the server (src/) and the page (site/) both use. Start at share/topology.stet, src/state.stet and src/access.stet.
 
 ## What's proved, and what's only tested
-Check both with `stet prove --thorough` and `stet test --thorough --scripts`. The proofs cover calls that return, and trust Stet's store and sign-in.
+Check both with `stet prove --thorough` and `stet test --thorough --scripts`. The proofs hold the code to two files of definitions: share/definitions.stet for the topology, and src/promises.stet for what the server says and accepts.
 
 | Proved | Only tested |
 |-|-|
-| Each edge is glued at most once, and never to itself. A board accepts any two different free edges | That the server saves the gluing that was asked for, and refuses one from a screen that's behind |
-| Whatever the mutation, students take turns, no move is changed, a game keeps its polygons, people and targets, and one that's over never changes | That a tutor's polygons, students and targets are checked, including that each target can be made |
-| Only a tutor who isn't in a game sets it up or stops it. Notes wait for the end, and only their author writes or removes one | Joining, signing in and giving out roles |
-| Until the end, a student is sent the same game and the same list of games whatever their opponent's target is, even if they've been made a tutor. Only one function can read a saved target | That no other reply or refusal differs, and that the end does reveal both targets |
-| The function that finds a game gives it just to its students and to tutors | That each query asks that function, and which games are listed |
-| A student's points are the number of pieces that have no free edges, and have their target's one-sidedness and corners − edges + faces. Renaming edges changes no piece | That each student's own target is the one that's scored, who wins, and that turning or reordering polygons changes nothing |
-| Things are grouped just when a chain of links joins them. A piece is one such group of polygons, and counts as closed just when no free edge is on it | Turning gluings into those links, and counting corners, edges and holes. All 1,680 ways to close an octagon are compared with the known counts |
+| Each edge is glued at most once, and never to itself. A game is over just when it's stopped or no edge is free | |
+| A move is accepted just when the game is on, it's that student's turn, their screen has seen every move, and it joins two different free edges. That very gluing is saved, with its twist, and no other game changes | That it's saved once through crashes and retries, and that calls which overlap act as if they came one at a time. Each of three race tests has over 128 runs, in varied orders |
+| Whatever the mutation, students take turns, no move is changed, a game keeps its polygons, people and targets, and one that's over never changes | Joining, signing in, giving out roles, and that a visitor is refused |
+| Only a tutor who isn't in a game sets it up or stops it, and any such tutor can stop one that's on. A set-up is accepted just when its polygons, students and targets are allowed, and each student gets the target that was chosen for them | Which targets some polygons can make. That's compared with every ending of eight small boards |
+| Notes wait for the end, and only their author writes or removes one. Just those who may see the game can read and add them | A note's text and move, and that all of a game's notes are listed, in order |
+| A student is sent only the games that they play in, singly or in their list, which has them all. A tutor's list has every game. None comes twice | The list's order, and a game's names, date and Stop button |
+| A student is always told their own target, and their opponent's just when the game is over, even if they've been made a tutor. Any other tutor is told both | |
+| Until the end, a student is sent the same game and the same list of games whatever their opponent's target is. Only one function can open a saved target | That no other reply or refusal differs. Code could still compare a saved target with a guess, without opening it |
+| In a reply, a student's points count the pieces of that game's saved board that have no free edges, and have their own saved target's one-sidedness and corners − edges + faces. Whoever has more wins, equal points draw, and a stopped game has no winner | The two numbers that stand for each target, and the names of surfaces |
+| Corners merge, and polygons are in one piece, just when a chain of gluings joins them. Each polygon is in exactly one piece, whose corners, edges and free edges are counted rightly. It's one-sided just when no turning over of its polygons undoes every twist. Renaming edges changes no piece | The count of holes, which names a piece that's still open, and that turning or reordering polygons changes nothing |
+
+**Where the proofs stop.** They trust Stet's store and sign-in, and end at what a query or mutation returns. They don't cover a call that panics, so tests play random games through the whole server, including the largest allowed. Nor can they show that the definitions are the textbook's. For that, share/cut_and_paste.tests works out each piece another way, which never merges a corner. The two agree on every position of seven boards with eight edges, and after each move of random games of all sizes. The 1,680 ways to close an octagon also match the published counts.
+
+**Checked as it runs.** Every change is checked for the rule that only a tutor sets someone else's name. The limits on a label, a polygon's edges, a note and a name are checked as a request is read.
 
 Nothing about what the page draws is proved. Its tests play whole games in several tabs, with lost replies and restarts, and read back the corners, arrows, sums, scores and tables. The sketches of surfaces were only looked at.
 
