@@ -55,6 +55,22 @@ test "a tutor is told what's wrong with the polygons or the targets" {
   })
 }
 
+// These make only spheres and projective planes, so whoever has one knows that the other is taken.
+test "a game is refused if its students could work out each other's targets" {
+  play(() => {
+    room = Classroom()
+    for polygons in ["a b", "a b, c d, e f", "a b, c d, e f, g h, i j, k l"] {
+      expect room.game(polygons, :sphere, :projective_plane) fails e
+        and e.message.contains("each student would know the other's")
+    }
+
+    // These are the smallest that leave some doubt.
+    for polygons in ["a b c d", "a b c, d e f", "a b, c d e f"] {
+      _ = room.game(polygons, :sphere, :projective_plane)
+    }
+  })
+}
+
 // The page's types can't hold a bad polygon, so this sends the JSON itself.
 fn status_for(room: Classroom, labels: [Text]) -> Int {
   body = json.fill(
