@@ -50,6 +50,13 @@ export mutation start(
       and (saved.second_id, targets.second) == (second.student_id, second.target)
   }
 
+  // Neither student can work out the other's target, since a third could have taken its place.
+  claim if succeeds {
+    any target in Target.all {
+      target != first.target and target != second.target and setting_out.can_make(polygons, target)
+    }
+  }
+
   if setting_out.problem_with(polygons) is some(problem) { fail calls.invalid(problem) }
   if first.student_id == second.student_id { fail calls.invalid("Choose two different students.") }
   if first.target == second.target { fail calls.invalid("Give the students different targets.") }
