@@ -39,6 +39,8 @@ The brief leaves these open. Each has the answer that the app uses today.
 - A label has 1 to 3 characters, with no spaces or commas. No two edges share one, and `a` isn't `A`.
 - A target that can't be made from the polygons is refused. One that can be made may still be easy
   to block: nothing checks that a game is fair.
+- A game is refused if all its polygons have two edges. Those make only a sphere or a projective
+  plane, so each student would know the other's target. The practice board allows them.
 - Only students whose accounts aren't disabled, and who have accepted any invitation, can be given
   a game.
 - The student with more points wins, and equal points are a draw. A stopped game shows its targets

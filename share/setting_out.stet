@@ -56,3 +56,12 @@ spec fn is_used(polygons: [Polygon], text: Str) -> Bool {
 pub fn can_make(polygons: [Polygon], target: Target) -> Bool {
   target.euler >= 1 - count_edges(polygons) / 2 + polygons.size
 }
+
+// The students know that their targets differ, and that both can be made. So if the polygons made
+// only two, each student would know the other's.
+pub fn keeps_targets_secret(polygons: [Polygon]) -> Bool {
+  // This rules out nothing but a board whose polygons all have two edges.
+  claim if count_edges(polygons) >= 2 * polygons.size + 2 { result }
+
+  Target.all.count(target => can_make(polygons, target)) > 2
+}

@@ -82,8 +82,14 @@ test "in a random game, everyone is told the right board, points and winner" (se
     })
 
     room = Classroom()
-    id = room.game(words.join(","), :sphere, :projective_plane)
+    setting_up = room.setting_up(words.join(","), :sphere, :projective_plane)
     var board = board_from(words.join(","))
+    if board.polygons.all(polygon => polygon.size == 2) {
+      expect room.tess.send(setting_up) fails e and e.message.contains("only two targets")
+      return
+    }
+
+    id = room.tess.send(setting_up)
     for made in 0..board.edge_count() / 2 {
       // Edges that are close together make small pieces, which often score.
       free = board.free_edges()

@@ -11,10 +11,10 @@ with scenarios, test_tabs
 
 // Ann wins 2–1 and draws 1–1 with Bo, and leads in a game that's stopped. Cy beats her 1–0.
 fn play_four_games(room: Classroom) {
-  won = room.game("a b, c d, e f", :sphere, :projective_plane)
-  room.make_moves(won, [straight(0, 1), reversed(2, 3), straight(4, 5)])
-  room.make_moves(room.game("a b, c d", :projective_plane, :sphere), [
-    straight(0, 1), reversed(2, 3),
+  won = room.game("a b, c d, e f g h", :sphere, :projective_plane)
+  room.make_moves(won, [straight(0, 1), reversed(2, 3), straight(4, 5), straight(6, 7)])
+  room.make_moves(room.game("a b, c d e f", :projective_plane, :sphere), [
+    straight(0, 1), reversed(2, 3), straight(4, 5),
   ])
 
   stopped = room.game("a b, c d e f", :sphere, :torus)

@@ -94,9 +94,10 @@ test "if the last move and a stop come at once, just one of them counts" (_seed:
   set_time_limit(2m)
   play(() => {
     room = Classroom()
-    id = room.game("a b", :sphere, :projective_plane)
-    senders = [copy room.ann, copy room.tess]
-    requests = [Server.moves.glue(id, 0, straight(0, 1)), Server.moves.stop(id)]
+    id = room.game("a b c d", :sphere, :projective_plane)
+    room.make_moves(id, [straight(0, 1)])
+    senders = [copy room.bo, copy room.tess]
+    requests = [Server.moves.glue(id, 1, straight(2, 3)), Server.moves.stop(id)]
     simulate(only: [], () => {
       were_saved = tasks.map_index(2, i => senders[i].post_call(requests[i]).status() == 200)
       status = room.tess.send(Server.games.one(id)).status

@@ -38,7 +38,8 @@ export mutation start(
       and first.student_id != second.student_id
       and first.target != second.target
       and may_be_given(old tx, polygons, first)
-      and may_be_given(old tx, polygons, second))
+      and may_be_given(old tx, polygons, second)
+      and setting_out.keeps_targets_secret(polygons))
 
   // The game has the polygons that were set out, and each student the target that they were given.
   claim if succeeds {
@@ -62,6 +63,11 @@ export mutation start(
   if first.target == second.target { fail calls.invalid("Give the students different targets.") }
   check_assignment(tx, polygons, first)
   check_assignment(tx, polygons, second)
+  if not setting_out.keeps_targets_secret(polygons) {
+    fail calls.invalid(
+      "These polygons make only two targets, so each student would know the other's. Add some edges."
+    )
+  }
 
   game = Game {
     tutor_id: tx.user_id,

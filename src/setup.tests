@@ -76,7 +76,7 @@ fn status_for(room: Classroom, labels: [Text]) -> Int {
   body = json.fill(
     `{"polygons": [?, ?], "first": {"student_id": ?, "target": "sphere"}, "second": {"student_id": ?, "target": "projective_plane"}}`,
     labels,
-    ["x", "y", "z"][..2 + labels.size % 2],  // so that the edges are even
+    ["v", "w", "x", "y", "z"][..4 + labels.size % 2],  // so that the edges are even
     room.ann_id,
     room.bo_id,
   )
