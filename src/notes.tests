@@ -4,6 +4,7 @@ import ../share/board { straight }
 import ./account { joined }
 import ./classroom { Classroom }
 import ./main { play }
+import ./moves
 
 with scenarios
 
@@ -55,5 +56,25 @@ test "notes are refused during play, from strangers, and on moves that weren't m
     expect room.bo.send(removing) fails e and e.message == "Only its author can remove a note."
     room.tess.send(removing)
     expect room.tess.send(removing) fails e and e.message == "That note has already been removed."
+  })
+}
+
+test "one person can't bury a game in notes, or use up anyone else's room" {
+  set_time_limit(2m)
+  play(() => {
+    room = Classroom()
+    (id, other_id) = (room.game("a b c d"), room.game("a b c d"))
+    for game_id in [copy id, copy other_id] { room.tess.send(Server.moves.stop(game_id)) }
+
+    adding = Server.notes.add(id, 0, "Hm")
+    for _ in 0..200 { room.ann.send(adding) }
+    expect room.ann.send(adding) fails e
+      and e.message == "You have 200 notes on this game. Remove one to add another."
+
+    room.tess.send(adding)
+    room.ann.send(Server.notes.add(other_id, 0, "Hm"))
+    room.ann.send(Server.notes.remove(id, room.ann.send(Server.notes.list(id))[0].id))
+    room.ann.send(adding)
+    expect room.tess.send(Server.notes.list(id)).size == 201
   })
 }
