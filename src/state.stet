@@ -56,13 +56,25 @@ pub type NoteText = Text
 // `move` counts from 1, and is 0 for a note on the polygons as they were set out.
 pub data Note { author_id: Text, move: Size, text: NoteText, written_at: Moment }
 
+// For one person on one game. That's six for each position of the longest game, and a few over.
+pub const max_notes = 200
+
+pub data NoteIndexes { game_and_author: store.Index<(Text, Text)> }
+
+pub NoteIndexes is store.Indexes<(Text, Text), Note> {
+  fn add_keys(edit self, key: (Text, Text), note: Note) {
+    @game_and_author.add((key.0, note.author_id))
+  }
+}
+
 pub type State {
   // By user id. Show these to others, and not email addresses.
   pub names: store.Table<Text, UserName> = store.Table(),
   pub games: store.Table<Text, Game, store.InMemory, GameIndexes> = store.Table(),  // by id
   // By game id, which is also each row's owner. Only access.known_targets can look inside.
   pub targets: store.Table<Text, Private<Targets>> = store.Table(),
-  pub notes: store.Table<(Text, Text), Note> = store.Table(),  // by game id and then its own
+  // By game id and then its own.
+  pub notes: store.Table<(Text, Text), Note, store.InMemory, NoteIndexes> = store.Table(),
 }
 
 pub State is store.Tables
@@ -158,6 +170,15 @@ pub State is saved_state.Stored {
 
     kept_notes_wait = tx.keeps_rule("a note waits until its game is over", notes_wait)
     proved require kept_notes_wait
+
+    // A game's screen loads all its notes, so without a limit a student could keep it from opening.
+    notes_fit = notes.all_changes(before.notes, (key, _, new_note) => {
+      note = new_note else return true
+      notes.count_by(it => it.game_and_author, (key.0, note.author_id)) <= max_notes
+    })
+
+    kept_notes_fit = tx.keeps_rule("nobody has too many notes on one game", notes_fit)
+    proved require kept_notes_fit
   }
 
   fn invariants(before: State, after: State, edit checks: saved_state.Checks) {

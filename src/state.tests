@@ -122,3 +122,16 @@ test "a note waits until its game is over, and only its author writes or removes
   expect not is_allowed("tess", :tutor, with_anns_note(over), state_with(over))
   expect not is_allowed("ann", :student, state_with(new_game()), with_anns_note(new_game()))
 }
+
+test "nobody adds a 201st note to a game, though they can remove one that's already there" {
+  [under, full, over, buried] = [199, 200, 201, 202].map(count => {
+    var noted = state_with(Game { ..new_game(), is_stopped: true })
+    note = Note { author_id: "ann", move: 0, text: "Hm", written_at: Moment.epoch() }
+    for i in 0..count { noted.notes.insert(("1", "{i}"), note) }
+
+    noted
+  }) else never
+
+  expect is_allowed("ann", :student, under, full) and is_allowed("ann", :student, buried, over)
+  expect not is_allowed("ann", :student, full, over)
+}
