@@ -50,4 +50,5 @@ The brief leaves these open. Each has the answer that the app uses today.
   it's on a projector.
 - A student sees what a gluing would make before they commit to it, and can look back at any move.
 - Notes are left only once a game is over, so that none can give a target away. Its students and
-  the tutors can all read and write them.
+  the tutors can all read and write them. Each person may have 200 on a game, of up to 1,000
+  characters each.

@@ -4,7 +4,7 @@ import server/backend { Tx, User }
 import ./access
 import ./account
 import ./promises { is_visible }
-import ./state { Note, State }
+import ./state { Note, State, max_notes }
 
 pub type NoteText = state.NoteText
 
@@ -49,10 +49,16 @@ export mutation add(
     == (is_visible(old db, user, game_id)
       and (old db).games.row(game_id) is some(saved)
       and saved.is_over()
-      and move <= saved.board.gluings.size)
+      and move <= saved.board.gluings.size
+      and (old db).notes.count_by(it => it.game_and_author, (game_id, user.id)) < 200)
 
   game = access.game_to_discuss(db, user, game_id)
   if move > game.board.gluings.size { fail calls.invalid("This game has no move {move}.") }
+  written = db.notes.count_by(it => it.game_and_author, (game_id, user.id))
+  if written >= max_notes {
+    fail calls.invalid("You have {written} notes on this game. Remove one to add another.")
+  }
+
   db.notes.insert((game_id, tx.new_id()), Note {
     author_id: user.id,
     move,
