@@ -16,10 +16,15 @@ import ./access
 import ./people
 import ./routes
 import ./secrecy
+import ./setup
 import ./state { database }
 
 // Only access.known_targets can look at a saved target.
 claim never uses private_rows.read_as except [access.known_targets]
+
+// Nor can other code find one out, by comparing it with a guess or by searching an index.
+claim never uses private_rows.Private.new except [setup.start]
+claim never uses private_rows.Private.read_for_index
 
 fn main() {
   system.private_file_modes()  // so that this machine's other users can't read what it saves
