@@ -52,6 +52,16 @@ export mutation add(
       and move <= saved.board.gluings.size
       and (old db).notes.count_by(it => it.game_and_author, (game_id, user.id)) < 200)
 
+  // It's saved as it was written, on that move, and no other note changes.
+  claim if succeeds {
+    any id: Text {
+      not (old db).notes.has((game_id, id))
+        and db.notes.row((game_id, id)) is some(note)
+        and (note.author_id, note.move, note.text) == (user.id, move, text)
+        and db.notes.differs_only_at((old db).notes, (game_id, id))
+    }
+  }
+
   game = access.game_to_discuss(db, user, game_id)
   if move > game.board.gluings.size { fail calls.invalid("This game has no move {move}.") }
   written = db.notes.count_by(it => it.game_and_author, (game_id, user.id))
@@ -72,6 +82,8 @@ export mutation remove(user: User, edit db: State, game_id: Text, id: Text) {
   claim succeeds
     == (is_visible(old db, user, game_id)
       and (old db).notes.row((game_id, id))?.author_id == user.id)
+  claim if succeeds { not db.notes.has((game_id, id)) }
+  claim db.notes.differs_only_at((old db).notes, (game_id, id))
 
   access.check_own_note(db, user, game_id, id)
   db.notes.remove((game_id, id))
