@@ -51,6 +51,17 @@ test "a tutor's mistakes are explained" {
   })
 }
 
+test "a tutor's polygons are still there when they come back from inviting a student" {
+  play(() => {
+    tab = Classroom().tess.open_tab("/games/new")
+    tab.type("Labels of polygon 1", "p q r s t u")
+    tab.click("Add a polygon")
+    tab.click("People")
+    tab.back()
+    expect tab.texts(css(".word")) == ["p q r s t u", "e f g h", "i j k l", "a b c d"]
+  })
+}
+
 test "a student isn't offered the form, and can't open it" {
   play(() => {
     tab = Classroom().ann.open_tab("/")
