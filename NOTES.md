@@ -48,6 +48,8 @@ The brief leaves these open. Each has the answer that the app uses today.
 - A move that's sent from a screen that hasn't seen the latest move is refused.
 - While a game is on, its screen can cover the targets and points. A tutor's starts that way, in case
   it's on a projector.
+- Polygons that are being set out, for a game or for practice, outlast Back and a reload. A new
+  game's targets don't, so that the next person at the computer can't find them.
 - A student sees what a gluing would make before they commit to it, and can look back at any move.
 - Notes are left only once a game is over, so that none can give a target away. Its students and
   the tutors can all read and write them. Each person may have 200 on a game, of up to 1,000

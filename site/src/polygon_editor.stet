@@ -1,17 +1,18 @@
-// Fields for setting out polygons, with a line of labels for each.
+// Fields for setting out polygons, with a line of labels for each. They edit a screen's
+// `polygons`, which is in its address, so that it outlasts Back and a reload.
 import icons { Icon }
 import ../../share/board { max_polygons, max_sides, min_sides }
 import ./layout { IconButton }
-import ./polygon_text { Preset, lines_in, spare_labels, words_in }
+import ./polygon_text { Preset, join_lines, lines_in, spare_labels, words_in }
 
-pub view PresetButtons(edit lines: List<Text>) {
+pub view PresetButtons(edit polygons: Text) {
   <div class="row presets" role="group" aria-label="Ready-made polygons">
     for preset in Preset.all {
       <button
         type="button"
         class="small"
-        aria-pressed={@lines == lines_in(preset.polygons)}
-        on.click={@lines = lines_in(preset.polygons)}
+        aria-pressed={@polygons == preset.polygons}
+        on.click={@polygons = preset.polygons}
       >
         {preset.title}
       </button>
@@ -19,15 +20,21 @@ pub view PresetButtons(edit lines: List<Text>) {
   </div>
 }
 
-pub view PolygonEditor(edit lines: List<Text>) {
+pub view PolygonEditor(edit polygons: Text) {
+  live lines = lines_in(@polygons)
+
+  fn set_line(i: Size, line: Str) {
+    @polygons = join_lines(@lines[..i] + [Text(line)] + @lines[i + 1..])
+  }
+
   fn add_edge(i: Size) {
-    @lines[i] = (words_in(@lines[i]) + spare_labels(@lines, 1)).join(" ")
+    set_line(i, (words_in(@lines[i]) + spare_labels(@lines, 1)).join(" "))
   }
 
   fn remove_edge(i: Size) {
     var words = words_in(@lines[i])
     _ = words.pop()
-    @lines[i] = words.join(" ")
+    set_line(i, words.join(" "))
   }
 
   <div class="lines" tabindex="-1">
@@ -36,7 +43,8 @@ pub view PolygonEditor(edit lines: List<Text>) {
       <div class="line">
         <input
           aria-label="Labels of polygon {number}"
-          value={edit @lines[i]}
+          value={line}
+          on.input={set_line(i, value)}
           autocomplete="off"
           autocapitalize="none"
           spellcheck="false"
@@ -58,7 +66,7 @@ pub view PolygonEditor(edit lines: List<Text>) {
         <IconButton
           label="Remove polygon {number}"
           disabled={@lines.size == 1}
-          on.click={_ = @lines.remove(i)}
+          on.click={@polygons = join_lines(@lines[..i] + @lines[i + 1..])}
         >
           <Icon name={icons.trash}/>
         </IconButton>
@@ -68,7 +76,7 @@ pub view PolygonEditor(edit lines: List<Text>) {
       <button
         type="button"
         disabled={@lines.size >= max_polygons}
-        on.click={@lines.push(spare_labels(@lines, 4).join(" "))}
+        on.click={@polygons = join_lines(@lines + [spare_labels(@lines, 4).join(" ")])}
       >
         "Add a polygon"
       </button>

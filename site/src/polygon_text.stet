@@ -37,10 +37,15 @@ pub fn words_in(line: Str) -> List<Text> {
   line.replace(",", " ").words().list().map(word => Text(word))
 }
 
-pub fn lines_in(address: Str) -> List<Text> { address.split(',').list().map(line => Text(line)) }
+// A comma that was typed in a line is written as a line break, which can't be typed there.
+pub fn join_lines(lines: [Text]) -> Text { lines.map(line => line.replace(",", "\n")).join(",") }
+
+pub fn lines_in(address: Str) -> List<Text> {
+  address.split(',').list().map(line => line.replace("\n", ","))
+}
 
 pub fn for_address(polygons: [Polygon]) -> Text {
-  polygons.map(polygon => polygon.join(" ")).join(",")
+  join_lines(polygons.map(polygon => polygon.join(" ")))
 }
 
 // The first labels of a, b, … z, a2, b2, … that aren't in use.

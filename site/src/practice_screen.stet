@@ -1,4 +1,4 @@
-// A board to try gluings on alone. Nothing here is sent to the server.
+// A board to try gluings on alone. The server saves none of it.
 import icons { Icon }
 import ../../share/board { Board, Polygon }
 import ./layout { Shell }
@@ -6,22 +6,20 @@ import ./polygon_editor { PolygonEditor, PresetButtons }
 import ./polygon_text { lines_in, read_lines }
 import ./workbench { Workbench }
 
-view PracticeScreen(polygons: Text = "a b c d") at "/practice" in Shell {
-  var lines = lines_in(polygons)
-
+view PracticeScreen(edit polygons: Text = "a b c d") at "/practice" in Shell {
   <title>"Practice"</title>
   <header>
     <hgroup>
       <h1>"Practice"</h1>
       <p>"Try any gluing, and take it back. Nobody else sees this board."</p>
     </hgroup>
-    <PresetButtons lines={edit @lines}/>
+    <PresetButtons polygons={edit @polygons}/>
   </header>
   <details>
     <summary>"Set out your own polygons"</summary>
-    <PolygonEditor lines={edit @lines}/>
+    <PolygonEditor polygons={edit @polygons}/>
   </details>
-  match read_lines(@lines) {
+  match read_lines(lines_in(@polygons)) {
     :ready(chosen) => <PracticeBoard polygons={chosen} key={polygon_text.for_address(chosen)}/>
     :wrong(problem) => <p class="empty" role="status">{problem}</p>
   }

@@ -13,12 +13,11 @@ import ./polygon_editor { PolygonEditor, PresetButtons }
 import ./polygon_text { Preset, lines_in, read_lines }
 import ./sketches { SurfaceSketch }
 
-view SetupScreen(polygons: Text? = none) at "/games/new" in Shell {
+view SetupScreen(edit polygons: Text = Preset.three_squares.polygons) at "/games/new" in Shell {
   live students = await Server.setup.students()
-  var lines = lines_in(polygons else Preset.three_squares.polygons)
   var first_target: Target? = none
   var second_target: Target? = none
-  live reading = read_lines(@lines)
+  live reading = read_lines(lines_in(@polygons))
   live possible = Target.all.filter(target => match @reading {
     :ready(chosen) => setting_out.can_make(chosen, target)
     :wrong(_) => true
@@ -58,8 +57,8 @@ view SetupScreen(polygons: Text? = none) at "/games/new" in Shell {
   <form class="setup" data-never-store="" on.submit={start(form)}>
     <div class="stack">
       <h2>"Polygons"</h2>
-      <PresetButtons lines={edit @lines}/>
-      <PolygonEditor lines={edit @lines}/>
+      <PresetButtons polygons={edit @polygons}/>
+      <PolygonEditor polygons={edit @polygons}/>
     </div>
     match @reading {
       :ready(chosen) => <div class="preview"><BoardView board={Board(chosen)}/></div>
