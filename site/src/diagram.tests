@@ -10,6 +10,11 @@ test "edge words are the textbook's, whichever edge was picked first" {
   expect words("p q r, x y z", [straight(5, 1)]) == ["p q r", "x y q⁻¹"]
 }
 
+test "a label that looks like a power isn't written as one" {
+  expect words("a b a⁻¹ b²", []) == ["a b “a⁻¹” “b²”"]
+  expect words("a b a⁻¹ b⁻¹", [straight(0, 1), straight(2, 3)]) == ["a a⁻¹ “a⁻¹” “a⁻¹”⁻¹"]
+}
+
 test "corners that meet across two polygons share a number" {
   (twisted, flat) = (reversed(0, 3), straight(0, 3))
   expect diagrams(board_from("a b c, d e f", [flat]))[1].edges.map(it => it.corner) == [2, 1, 6]
