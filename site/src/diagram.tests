@@ -1,4 +1,5 @@
-import ../../share/board { board_from, reversed, straight }
+import random
+import ../../share/board { Twist, board_from, reversed, straight }
 
 fn words(polygons: Str, gluings: [Gluing]) -> List<Text> {
   diagrams(board_from(polygons, gluings)).map(diagram => diagram.word())
@@ -13,6 +14,39 @@ test "edge words are the textbook's, whichever edge was picked first" {
 test "a label that looks like a power isn't written as one" {
   expect words("a b a⁻¹ b²", []) == ["a b “a⁻¹” “b²”"]
   expect words("a b a⁻¹ b⁻¹", [straight(0, 1), straight(2, 3)]) == ["a a⁻¹ “a⁻¹” “a⁻¹”⁻¹"]
+}
+
+// As a student would read them: two edges with one letter are glued, straight if just one is a⁻¹.
+fn gluings_in(written: [Text]) -> List<Gluing> {
+  letters = written.join(" ").words().list().map(word => {
+    (Text(word.strip_suffix("⁻¹") else word), word.ends_with("⁻¹"))
+  })
+
+  var gluings = List<Gluing>()
+  for first, (letter, is_inverse) in letters {
+    for second, (other, is_other_inverse) in letters {
+      if first < second and letter == other {
+        twist: Twist = if is_inverse == is_other_inverse { :reversed } else { :straight }
+        gluings.push(Gluing { first, second, twist })
+      }
+    }
+  }
+
+  gluings
+}
+
+test "whatever the labels, the words say just which edges are glued, and how" (seed: u32) {
+  var rng = random.new(seed)
+  var labels: List<Text> = ["a", "a⁻¹", "a⁻", "a¹", "“a”", "α", "α⁻¹", "⁻¹", "⁻", "“⁻”"]
+  rng.shuffle(edit labels)
+  polygons: Text = "{labels[..4].join(" ")}, {labels[4..].join(" ")}"
+  var edges = board_from(polygons).free_edges(), gluings = List<Gluing>()
+  rng.shuffle(edit edges)
+  for pair in edges.chunks(2) {
+    (first, second) = (min(pair[0], pair[1]), max(pair[0], pair[1]))
+    gluings.push(Gluing { first, second, twist: Twist.all[rng.below(2)] })
+    expect gluings_in(words(polygons, gluings)) == gluings.sorted_by(gluing => gluing.first)
+  }
 }
 
 test "corners that meet across two polygons share a number" {
