@@ -37,6 +37,7 @@ The brief leaves these open. Each has the answer that the app uses today.
 - A game has 1 to 6 polygons of 2 to 10 edges. The edges have to come to an even number, so that
   they can all be glued.
 - A label has 1 to 3 characters, with no spaces or commas. No two edges share one, and `a` isn't `A`.
+  In the word under a polygon, one that looks like a power is put in quotes, as in “a⁻¹”.
 - A target that can't be made from the polygons is refused. One that can be made may still be easy
   to block: nothing checks that a game is fair.
 - A game is refused if all its polygons have two edges. Those make only a sphere or a projective

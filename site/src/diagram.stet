@@ -55,8 +55,13 @@ pub fn labels_of(board: Board) -> List<Text> {
 pub fn Diagram.word(self) -> Text { @edges.map(edge => edge.letter()).join(" ") }
 
 fn MarkedEdge.letter(self) -> Text {
-  seam = @seam else return @label
-  if seam.is_backward { "{seam.letter}⁻¹" } else { seam.letter }
+  letter = as_letter(@seam?.letter else @label)
+  if @seam?.is_backward == true { "{letter}⁻¹" } else { letter }
+}
+
+// Without its quotes, an edge that's labeled a⁻¹ would seem to be glued to a.
+fn as_letter(label: Str) -> Text {
+  if label.chars.any(char => "⁻⁰¹²³⁴⁵⁶⁷⁸⁹".contains("{char}")) { "“{label}”" } else { label }
 }
 
 pub fn polygon_names(piece: Piece) -> Text { piece.polygons.map(i => copy numerals[i]).join(" + ") }
