@@ -65,3 +65,6 @@ pub fn spare_labels(lines: [Text], count: Size) -> List<Text> {
 expect Preset.all.all(preset => read_lines(lines_in(preset.polygons)) is :ready(_))
 expect read_lines([" a, b ", "α  b'"]) is :ready(polygons) and for_address(polygons) == "a b,α b'"
 expect spare_labels(["a c", "d x"], 2) == ["b", "e"]
+
+// A pasted line may have no-break spaces, and a Chinese or Japanese keyboard types wide ones.
+expect words_in("a\u{a0}b\u{3000}c\u{2009}d") == ["a", "b", "c", "d"]
