@@ -1,4 +1,5 @@
 // Polygons as people type them: a line of labels for each, with commas between them in an address.
+import unicode
 import ../../share/board { Label, Polygon, max_sides, min_sides }
 import ../../share/setting_out
 
@@ -34,7 +35,7 @@ pub fn read_lines(lines: [Text]) -> Reading {
 }
 
 pub fn words_in(line: Str) -> List<Text> {
-  line.replace(",", " ").words().list().map(word => Text(word))
+  unicode.words(line.replace(",", " ")).map(word => Text(word))
 }
 
 // A comma that was typed in a line is written as a line break, which can't be typed there.
