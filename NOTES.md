@@ -10,6 +10,18 @@ The brief leaves these open. Each has the answer that the app uses today.
 - **When is "the end"?** When no free edge is left, or when a tutor stops the game. Scoring doesn't
   end it, so a game with several polygons can give several points.
 - **Is there one tutor?** There may be several, who share one class. Each can review every game.
+- **May a student be promoted while they have a game on?** Yes. As a tutor they can then disable
+  their opponent. As an admin they can also invite a second account of their own as a tutor, and
+  read the opponent's target with it. The alternative is to refuse until their games are over.
+- **May two people have the same name?** Yes, and a student who joins chooses their own. So their
+  notes can look like a tutor's, and two rows of the standings can look alike. The alternative is
+  to keep names unique, or to show each author's role.
+- **May a tutor remove a student's note?** No, even a rude one. The alternative is to let any tutor.
+- **Should an unfair game be refused?** No, the form only warns. On a single polygon, one reversed
+  gluing by the opponent rules out any two-sided target.
+- **May two labels look alike?** Yes, as a Latin A and a Greek Α do, and one may even be invisible.
+  Only the very same characters count as a repeat. The alternative is a fixed alphabet.
+- **Should practice gluings be kept?** No, they go when the screen is left or reloaded.
 
 ## Rules that always hold
 ### Who may see and do what
@@ -18,9 +30,11 @@ The brief leaves these open. Each has the answer that the app uses today.
 - A tutor sees every game, move by move. An admin is a tutor who also gives out roles.
 - Only a tutor sets up a game or stops one, and never one that they play in.
 - A student is always told their own target, and the end reveals both.
-- Nobody learns their opponent's target before the end, even if they're made a tutor meanwhile.
+- Nobody is told their opponent's target before the end, even if they're made a tutor meanwhile.
   The opponent's points are hidden too, since a point would give the target away.
-- Nobody writes a note in someone else's name, or removes someone else's.
+- A new game's polygons allow at least three targets, so that a student's own doesn't tell them the
+  other.
+- Nobody writes a note as another account, or removes someone else's.
 
 ### The game
 - Each edge is glued at most once, and never to itself.
@@ -38,8 +52,7 @@ The brief leaves these open. Each has the answer that the app uses today.
   they can all be glued.
 - A label has 1 to 3 characters, with no spaces or commas. No two edges share one, and `a` isn't `A`.
   In the word under a polygon, one that looks like a power is put in quotes, as in “a⁻¹”.
-- A target that can't be made from the polygons is refused. One that can be made may still be easy
-  to block: nothing checks that a game is fair.
+- A target that can't be made from the polygons is refused.
 - A game is refused if all its polygons have two edges. Those make only a sphere or a projective
   plane, so each student would know the other's target. The practice board allows them.
 - Only students whose accounts aren't disabled, and who have accepted any invitation, can be given

@@ -16,11 +16,11 @@ Check both with `stet prove --thorough` and `stet test --thorough --scripts`. Th
 | Each edge is glued at most once, and never to itself. A game is over just when it's stopped or no edge is free | |
 | A move is accepted just when the game is on, it's that student's turn, their screen has seen every move, and it joins two different free edges. That very gluing is saved, with its twist, and no other game changes | That it's saved once through crashes and retries, and that calls which overlap act as if they came one at a time. Each of three race tests has over 128 runs, in varied orders |
 | Whatever the mutation, students take turns, no move is changed, a game keeps its polygons, people and targets, and one that's over never changes | Joining, signing in, giving out roles, and that a visitor is refused |
-| Only a tutor who isn't in a game sets it up or stops it, and any such tutor can stop one that's on. A set-up is accepted just when its polygons, students and targets are allowed, and each student gets the target that was chosen for them | Which targets some polygons can make. That's compared with every ending of eight small boards |
-| Notes wait for the end, and only their author writes or removes one. Just those who may see the game can read and add them | A note's text and move, and that all of a game's notes are listed, in order |
+| Only a tutor who isn't in a game sets it up or stops it, and any such tutor can stop one that's on. A set-up is accepted just when its polygons, students and targets are allowed, and each student gets the target that was chosen for them. Its polygons always allow a third target, so neither student can work out the other's by elimination | Which targets some polygons can make. That's compared with every ending of eight small boards |
+| Notes wait for the end, and only their author writes or removes one. Just those who may see the game can read and add them, up to 200 each. A note is saved as it was written, and removing one removes just that | That all of a game's notes are listed, in order, with their moves and authors |
 | A student is sent only the games that they play in, singly or in their list, which has them all. A tutor's list has every game. None comes twice | The list's order, and a game's names, date and Stop button |
 | A student is always told their own target, and their opponent's just when the game is over, even if they've been made a tutor. Any other tutor is told both | |
-| Until the end, a student is sent the same game and the same list of games whatever their opponent's target is. Only one function can open a saved target | That no other reply or refusal differs. Code could still compare a saved target with a guess, without opening it |
+| Until the end, a student is sent the same game and the same list of games whatever their opponent's target is. Only one function may open a saved target, only setting up a game may make one that could be compared with it, and no index may hold one | That no other reply or refusal differs |
 | In a reply, a student's points count the pieces of that game's saved board that have no free edges, and have their own saved target's one-sidedness and corners − edges + faces. Whoever has more wins, equal points draw, and a stopped game has no winner | The two numbers that stand for each target, and the names of surfaces |
 | Corners merge, and polygons are in one piece, just when a chain of gluings joins them. Each polygon is in exactly one piece, whose corners, edges and free edges are counted rightly. It's one-sided just when no turning over of its polygons undoes every twist. Renaming edges changes no piece | The count of holes, which names a piece that's still open, and that turning or reordering polygons changes nothing |
 
@@ -38,7 +38,7 @@ The page uses the starter's look, data_table, combobox, dialog, tooltips, shortc
 - toasts, since each action's result shows where it was made.
 
 ## Putting it online
-Stet's pages are experimental. A tutor's first screen loads every game, which suits a class or a department, and has been tried with 1,000.
+Stet's pages are experimental. A tutor's first screen loads every game, which suits a class or a department, and has been tried with 1,000. At 10,000 the reply is at least 7 MB for the largest boards, and is asked for again as people move.
 
 For a hosting service, run `stet release --verify --target x86_64-linux-gnu` and then `stet deploy docker`, which adds a Dockerfile and out/backup. Ship everything in out/, and give it these settings. `stet doc DEPLOY BACKUPS` has the rest.
 - HOST=0.0.0.0 serves other machines, and PORT is 8080 by default. HOSTS lists the names that people call it by, separated by commas, such as notes.example.com or a router's nas.lan or nas.fritz.box. The server refuses any other, apart from an address or a local name such as localhost.
