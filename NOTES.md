@@ -1,40 +1,24 @@
 # Notes
 
 ## Open questions
-The brief leaves these open. Each has the answer that the app uses today.
-
-- **Which way is "straight"?** Without a twist, as when two sheets lie face up and are taped
-  together. So a square's opposite edges make a cylinder when glued straight (a … a⁻¹), and a
-  Möbius band when reversed (a … a).
-- **Who gets the point for a piece?** The student whose target it matches, whoever closed it.
-- **When is "the end"?** When no free edge is left, or when a tutor stops the game. Scoring doesn't
-  end it, so a game with several polygons can give several points.
-- **Is there one tutor?** There may be several, who share one class. Each can review every game.
-- **May a student be promoted while they have a game on?** Yes. As a tutor they can then disable
-  their opponent. As an admin they can also invite a second account of their own as a tutor, and
-  read the opponent's target with it. The alternative is to refuse until their games are over.
-- **May two people have the same name?** Yes, and a student who joins chooses their own. So their
-  notes can look like a tutor's, and two rows of the standings can look alike. The alternative is
-  to keep names unique, or to show each author's role.
-- **May a tutor remove a student's note?** No, even a rude one. The alternative is to let any tutor.
-- **Should an unfair game be refused?** No, the form only warns. On a single polygon, one reversed
-  gluing by the opponent rules out any two-sided target.
-- **May two labels look alike?** Yes, as a Latin A and a Greek Α do, and one may even be invisible.
-  Only the very same characters count as a repeat. The alternative is a fixed alphabet.
-- **Should practice gluings be kept?** No, they go when the screen is left or reloaded.
+None.
 
 ## Rules that always hold
 ### Who may see and do what
 - A visitor sees no game and nobody's name.
 - A student sees only the games that they play in.
-- A tutor sees every game, move by move. An admin is a tutor who also gives out roles.
+- No student is sent anyone else's email address.
+- The tutors share one class, so each sees every game, move by move. An admin is a tutor who also
+  gives out roles.
 - Only a tutor sets up a game or stops one, and never one that they play in.
 - A student is always told their own target, and the end reveals both.
 - Nobody is told their opponent's target before the end, even if they're made a tutor meanwhile.
   The opponent's points are hidden too, since a point would give the target away.
 - A new game's polygons allow at least three targets, so that a student's own doesn't tell them the
   other.
-- Nobody writes a note as another account, or removes someone else's.
+- Nobody writes or alters a note as someone else.
+- A note is removed only by its author or, if its author played in that game, by a tutor who didn't.
+- Every saved game and note still opens, unchanged.
 
 ### The game
 - Each edge is glued at most once, and never to itself.
@@ -48,6 +32,12 @@ The brief leaves these open. Each has the answer that the app uses today.
 - How the polygons are labeled makes no difference to what a piece is, or to the points.
 
 ## Other rules
+- Straight means no twist, as when two sheets lie face up and are taped together. So a square's
+  opposite edges make a cylinder when glued straight (a … a⁻¹), and a Möbius band when reversed
+  (a … a).
+- A piece scores for the student whose target it is, whoever closed it.
+- A game ends when no edge is free, or when a tutor stops it. Scoring doesn't end it, so a game with
+  several polygons can give several points.
 - A game has 1 to 6 polygons of 2 to 10 edges. The edges have to come to an even number, so that
   they can all be glued.
 - A label has 1 to 3 characters, with no spaces or commas. No two edges share one, and `a` isn't `A`.
@@ -55,6 +45,8 @@ The brief leaves these open. Each has the answer that the app uses today.
 - A target that can't be made from the polygons is refused.
 - A game is refused if all its polygons have two edges. Those make only a sphere or a projective
   plane, so each student would know the other's target. The practice board allows them.
+- An unfair game isn't refused, and the form only warns. On a single polygon, one reversed gluing by
+  the opponent rules out any two-sided target.
 - Only students whose accounts aren't disabled, and who have accepted any invitation, can be given
   a game.
 - The student with more points wins, and equal points are a draw. A stopped game shows its targets
@@ -64,7 +56,12 @@ The brief leaves these open. Each has the answer that the app uses today.
   it's on a projector.
 - Polygons that are being set out, for a game or for practice, outlast Back and a reload. A new
   game's targets don't, so that the next person at the computer can't find them.
+- Practice gluings aren't kept. They go when the screen is left or reloaded.
 - A student sees what a gluing would make before they commit to it, and can look back at any move.
 - Notes are left only once a game is over, so that none can give a target away. Its students and
   the tutors can all read and write them. Each person may have 200 on a game, of up to 1,000
-  characters each.
+  characters each. A note that's been removed doesn't count, and removing one has to be confirmed.
+- Names may repeat. So each note has a badge, apart from its author's name and its text. It says
+  "Student" if the author played in that game, and otherwise "Tutor", whatever their role is today.
+- In the tutors' standings, students who have the very same name are each shown with their email
+  address. That's so even if the other has no finished game, and so no row.
