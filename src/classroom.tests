@@ -1,7 +1,7 @@
 // The people that most scenes need, and a short way to set them a game.
 import calls { ExportCall }
 import server/scenarios { TestClient }
-import ../share/board { Gluing, polygons_from }
+import ../share/board { Gluing, polygons_from, straight }
 import ../share/surface { Target }
 import ./moves
 import ./people { invited }
@@ -43,4 +43,14 @@ pub fn Classroom.make_moves(self, id: Str, gluings: [Gluing]) {
     mover = if made % 2 == 0 { @ann } else { @bo }
     mover.send(Server.moves.glue(id, made, gluing))
   }
+}
+
+// Ann has the torus, and Bo the Klein bottle.
+pub fn Classroom.square_game(self) -> Text { @game("a b c d", :torus, :klein_bottle) }
+
+// Ann wins it 1–0.
+pub fn Classroom.finished_square_game(self) -> Text {
+  id = @square_game()
+  @make_moves(id, [straight(0, 2), straight(1, 3)])
+  id
 }
