@@ -10,6 +10,7 @@ import server/compression
 import server/config
 import server/earlier_pages
 import server/http
+import server/members
 import server/private_rows
 import server/saved_state
 import ./access
@@ -25,6 +26,9 @@ claim never uses private_rows.read_as except [access.known_targets]
 // Nor can other code find one out, by comparing it with a guess or by searching an index.
 claim never uses private_rows.Private.new except [setup.start]
 claim never uses private_rows.Private.read_for_index
+
+// Every change of role has to keep the rule that people.give_role claims.
+claim never uses members.set_role except [people.give_role]
 
 fn main() {
   system.private_file_modes()  // so that this machine's other users can't read what it saves

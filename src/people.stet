@@ -10,6 +10,7 @@ import server/password_reset
 import ./account
 import ./account { UserName }
 import ./account_mail
+import ./promises { is_playing }
 import ./roles
 import ./roles { Role }
 import ./state { database, State }
@@ -63,7 +64,7 @@ Invitation is backend.Change {
   fn save(self, staff: Staff, edit db: State, edit tx: Tx) {
     if @role is not :student { roles.check_at_least(staff.role, :admin) }
     member = password_reset.invite(edit tx, @email, members.as_staff(staff), database)
-    members.set_role(edit tx, member.id, @role.rank(), members.as_staff(staff), database)
+    give_role(staff, db, edit tx, member.id, @role)
     db.names.put(member.id, @name)
   }
 }
@@ -74,8 +75,20 @@ export mutation withdraw(staff: Staff, edit db: State, edit tx: Tx, id: Text) {
   db.names.remove(id)
 }
 
-export mutation set_role(staff: Staff, edit _db: State, edit tx: Tx, id: Text, role: Role) {
+export mutation set_role(staff: Staff, edit db: State, edit tx: Tx, id: Text, role: Role) {
   roles.check_at_least(staff.role, :admin)
+  give_role(staff, db, edit tx, id, role)
+}
+
+// main.stet claims that no other code changes a role.
+fn give_role(staff: Staff, db: State, edit tx: Tx, id: Str, role: Role) {
+  // Nobody's role rises while they play in a game that's on.
+  claim before members.set_role(_, member_id, rank, _, _) {
+    if (old tx).members.get(member_id) is some(member) and rank > member.role {
+      not is_playing(db, member_id)
+    }
+  }
+
   members.set_role(edit tx, id, role.rank(), members.as_staff(staff), database)
 }
 

@@ -91,6 +91,14 @@ pub spec fn is_status(status: Status, game: Game, first: Secret?, second: Secret
 
 // ## Changes
 
+pub spec fn is_playing(db: State, user_id: Str) -> Bool {
+  any id: Text {
+    db.games.row(id) is some(game)
+      and (user_id == game.first_id or user_id == game.second_id)
+      and not game.is_over()
+  }
+}
+
 pub spec fn is_legal_move(game: Game, user: User, moves_seen: Int, gluing: Gluing) -> Bool {
   made = game.board.gluings.size
   not game.is_stopped
