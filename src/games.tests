@@ -8,7 +8,7 @@ import ./account { join_by_form, joined, signed_in }
 import ./classroom { Classroom }
 import ./main { play }
 import ./moves
-import ./people
+import ./old_data
 
 with scenarios
 
@@ -52,11 +52,13 @@ test "each student is told their own target, every tutor both, and a stranger no
   })
 }
 
-test "a student who is made a tutor still can't see their opponent's target" {
-  play(() => {
+test "a student who was once promoted mid-game still can't see their opponent's target" {
+  old_data.play_from_old_release(() => {
     room = Classroom()
     id = room.game("a b c d", :torus, :sphere)
-    signed_in("admin").send(Server.people.set_role(room.bo_id, each(:tutor, :admin)))
+    old_data.promote_unchecked(room.bo_id, each(:tutor, :admin))
+    old_data.upgrade()
+    expect room.bo.send(Server.account.is_tutor())
     expect secrets(room.bo, id) == ["hidden", "sphere 0"]
   })
 }

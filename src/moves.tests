@@ -6,7 +6,7 @@ import ./account { joined, signed_in }
 import ./classroom { Classroom }
 import ./games { secrets }
 import ./main { play }
-import ./people
+import ./old_data
 
 with scenarios
 
@@ -53,10 +53,11 @@ test "a move that isn't allowed is refused with a reason, and changes nothing" {
 }
 
 test "only a tutor who isn't playing can stop a game, which reveals its targets" {
-  play(() => {
+  old_data.play_from_old_release(() => {
     room = Classroom()
     id = room.game("a b c d")
-    signed_in("admin").send(Server.people.set_role(room.bo_id, :tutor))
+    old_data.promote_unchecked(room.bo_id, :tutor)
+    old_data.upgrade()
     for player in [copy room.ann, copy room.bo] {
       expect not player.send(Server.games.one(id)).may_stop
       expect player.send(Server.moves.stop(id)) fails e and e.kind is :forbidden

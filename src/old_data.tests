@@ -1,0 +1,54 @@
+// Saved data may have things in it that the server would refuse today. These scenes begin on a
+// stand-in for an older release, which saves them, and go on with the real server.
+import server/backend
+import server/http
+import server/members
+import server/saved_state
+import server/scenarios { start }
+import server/verbs { Verbs }
+import ./account { signed_in }
+import ./main { play_on }
+import ./people
+import ./roles { Role }
+import ./routes
+import ./state { database }
+
+pub fn play_from_old_release(scene: fn()) {
+  play_on(either_release, scene)
+}
+
+pub fn upgrade() { start(["RELEASE=new"]) }
+
+pub fn promote_unchecked(id: Str, role: Role) {
+  expect signed_in("admin").post("/old/roles/{id}/{role.rank()}", "").status() == 204
+}
+
+fn either_release() -> u8 {
+  if Env.get("RELEASE") == "new" { return main.main() }
+  old_main() catch e { panic("the old release failed: {e}") }
+  0
+}
+
+fn old_main() {
+  with saved_state.Store = database.open(state.store_options) {
+    people.add_first_admin()
+    http.serve(
+      "127.0.0.1",
+      scenarios.port,
+      routes.config(),
+      routes.identify,
+      backend.error_response,
+      store: database.upkeep(),
+      router => {
+        routes.add(edit router)
+        router.write("POST /old/roles/:id/:rank", save_role)
+      },
+    )
+  }
+}
+
+fn save_role(staff: http.Staff<Text>, id: Text, rank: Int) {
+  database.change(staff, (_, tx) => {
+    members.set_role(edit tx, id, rank, members.as_staff(staff), database)
+  })
+}
