@@ -12,8 +12,10 @@ None.
   gives out roles.
 - Only a tutor sets up a game or stops one, and never one that they play in.
 - A student is always told their own target, and the end reveals both.
-- Nobody is told their opponent's target before the end, even if they're made a tutor meanwhile.
-  The opponent's points are hidden too, since a point would give the target away.
+- Nobody is told their opponent's target before the end, whatever their role. The opponent's points
+  are hidden too, since a point would give the target away.
+- Nobody's role rises while they play in a game that's on, even one with no move yet, and even if
+  their account is disabled.
 - A new game's polygons allow at least three targets, so that a student's own doesn't tell them the
   other.
 - Nobody writes or alters a note as someone else.
@@ -49,6 +51,8 @@ None.
   the opponent rules out any two-sided target.
 - Only students whose accounts aren't disabled, and who have accepted any invitation, can be given
   a game.
+- An admin who tries to promote a player is told that their games must finish or be stopped first.
+  Someone whom saved data shows as already promoted mid-game keeps their role.
 - The student with more points wins, and equal points are a draw. A stopped game shows its targets
   and points, but has no winner, and isn't counted in anyone's record.
 - A move that's sent from a screen that hasn't seen the latest move is refused.

@@ -45,8 +45,12 @@ pub fn game_to_move_in(db: State, user: User, id: Str) -> Game {
   saved
 }
 
-// A student may be made a tutor in the middle of a game. In that game they're still just a player,
-// since a tutor could read their opponent's target, or reveal it by stopping the game.
+pub fn has_game_on(db: State, user_id: Str) -> Bool {
+  db.games.all_with_key(it => it.player, user_id).values().any(saved => not saved.is_over())
+}
+
+// Old data may have a student who was promoted in the middle of a game. In that game they're still
+// just a player, since a tutor could read their opponent's target, or stop the game to reveal it.
 fn supervises(user: User, saved: Game) -> Bool { is_tutor(user) and not saved.has_player(user.id) }
 
 pub fn may_stop(user: User, saved: Game) -> Bool { supervises(user, saved) and not saved.is_over() }

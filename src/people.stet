@@ -4,9 +4,11 @@
 //
 // Nothing here sets a password or an address, since whoever can do that can sign in as anyone, and
 // read what's private to them. People choose their own passwords, by a link that's mailed to them.
+import calls
 import server/backend { After, Staff, Tx }
 import server/members
 import server/password_reset
+import ./access
 import ./account
 import ./account { UserName }
 import ./account_mail
@@ -87,6 +89,14 @@ fn give_role(staff: Staff, db: State, edit tx: Tx, id: Str, role: Role) {
     if (old tx).members.get(member_id) is some(member) and rank > member.role {
       not is_playing(db, member_id)
     }
+  }
+
+  // An admin could read their opponent's target through a second account, and a tutor could disable
+  // their opponent.
+  is_promotion = tx.members.get(id) is some(member) and role.rank() > member.role
+  if is_promotion and access.has_game_on(db, id) {
+    name = account.name_of(db.names, id)
+    fail calls.invalid("{name} can't be promoted yet. Their games must finish or be stopped first.")
   }
 
   members.set_role(edit tx, id, role.rank(), members.as_staff(staff), database)

@@ -1,12 +1,16 @@
 // Nobody's role rises while they play in a game that's on.
+import sim
+import tasks
 import test_tabs
 import server/scenarios { TestClient }
 import ./account { signed_in }
 import ./classroom { Classroom }
 import ./main { play }
 import ./moves
+import ./old_data
 import ./people
 import ./roles { Role }
+import ./games
 
 with scenarios
 
@@ -46,5 +50,51 @@ test "a promotion waits until each of their games has finished or been stopped" 
     room.tess.send(Server.moves.stop(other_id))
     admin.send(promoting)
     expect role_of(admin, room.ann_id) == :tutor
+  })
+}
+
+test "someone who was once promoted mid-game keeps their role, which can fall but not rise" {
+  (was, wanted) = (each(Role.tutor, Role.admin), each(Role.student, Role.tutor, Role.admin))
+  old_data.play_from_old_release(() => {
+    (room, admin) = (Classroom(), signed_in("admin"))
+    _ = room.square_game()
+    old_data.promote_unchecked(room.ann_id, was)
+    old_data.upgrade()
+    expect role_of(admin, room.ann_id) == was
+
+    changing = Server.people.set_role(room.ann_id, wanted)
+    if was is :tutor and wanted is :admin {
+      expect admin.send(changing) fails e and e.message == refusal_for("Ann")
+      expect role_of(admin, room.ann_id) == was
+    } else {
+      admin.send(changing)
+      expect role_of(admin, room.ann_id) == wanted
+    }
+  })
+}
+
+test "a player can't be promoted by inviting them again" {
+  play(() => {
+    (room, admin) = (Classroom(), signed_in("admin"))
+    _ = room.square_game()
+    expect admin.post_call(Server.people.invite("Ann", "ann@example.com", :admin)).status() == 409
+    expect role_of(admin, room.ann_id) == :student
+  })
+}
+
+test "if a promotion and a new game come at once, just one of them is saved" (_seed: sim.Seed) {
+  set_time_limit(2m)
+  play(() => {
+    (room, admin) = (Classroom(), signed_in("admin"))
+    requests = [
+      admin.new_call(Server.people.set_role(room.ann_id, :tutor)),
+      room.tess.new_call(room.setting_up("a b c d", :torus, :klein_bottle)),
+    ]
+    simulate(only: [], () => {
+      were_saved = tasks.map_index(2, i => requests[i].send().status() == 200)
+      has_game = not room.bo.send(Server.games.list()).is_empty()
+      expect were_saved[0] != were_saved[1]
+      expect were_saved == [role_of(admin, room.ann_id) == :tutor, has_game]
+    })
   })
 }
