@@ -1,4 +1,5 @@
 // What a tutor may set out. The page asks as they type, and the server asks again.
+import unicode
 import ./board { Polygon, count_edges, max_polygons }
 import ./surface { Target }
 
@@ -7,6 +8,7 @@ pub fn problem_with(polygons: [Polygon]) -> Text? {
   claim (result is none)
     == (1 <= polygons.size <= 6
       and polygons.sum(polygon => polygon.size) % 2 == 0
+      and have_visible_labels(polygons)
       and have_own_labels(polygons))
 
   if not (1 <= polygons.size <= max_polygons) { return "Set out 1 to {max_polygons} polygons." }
@@ -37,17 +39,29 @@ pub fn problem_with(polygons: [Polygon]) -> Text? {
   none
 }
 
-// No label comes twice, on one polygon or on two.
+spec fn have_visible_labels(polygons: [Polygon]) -> Bool {
+  every polygon in polygons {
+    every label in polygon { is_all_visible(label) }
+  }
+}
+
+spec fn is_all_visible(label: Str) -> Bool {
+  label.chars.all(char => {
+    unicode.category(char) is not :control and not unicode.is_default_ignorable(char)
+  })
+}
+
+// No label comes twice, on one polygon or on two, however its accents are encoded.
 spec fn have_own_labels(polygons: [Polygon]) -> Bool {
   every i, polygon in polygons {
-    polygon.all_distinct(label => label)
+    polygon.all_distinct(label => unicode.nfc(label))
       and every label in polygon { not is_used(polygons[..i], label) }
   }
 }
 
 spec fn is_used(polygons: [Polygon], text: Str) -> Bool {
   any polygon in polygons {
-    any label in polygon { label == text }
+    any label in polygon { unicode.nfc(label) == unicode.nfc(text) }
   }
 }
 
