@@ -44,6 +44,10 @@ None.
   they can all be glued.
 - A label has 1 to 3 characters, with no spaces or commas. No two edges share one, and `a` isn't `A`.
   In the word under a polygon, one that looks like a power is put in quotes, as in “a⁻¹”.
+- In a new game and in Practice, a label is refused if it has a control character or one that
+  Unicode calls default-ignorable, and the reason is that it has an invisible character. Two labels
+  that are equal in composed form (NFC) are a repeat. Saved games play on, whatever their labels.
+- In a typed line, any kind of space separates labels, and so does a tab.
 - A target that can't be made from the polygons is refused.
 - A game is refused if all its polygons have two edges. Those make only a sphere or a projective
   plane, so each student would know the other's target. The practice board allows them.

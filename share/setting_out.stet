@@ -16,18 +16,21 @@ pub fn problem_with(polygons: [Polygon]) -> Text? {
   var seen = Set<Text>()
   for done, polygon in polygons {
     for side, label in polygon {
-      invariant polygon[..side].all_distinct(it => it)
-      invariant every i in 0..side { not is_used(polygons[..done], polygon[i]) }
+      invariant polygon[..side].all_distinct(it => unicode.nfc(it))
+      invariant every i in 0..side { not is_used(polygons[..done], unicode.nfc(polygon[i])) }
       invariant every text: Text {
         seen.has(text)
-          == (is_used(polygons[..done], text) or any i in 0..side { polygon[i] == text })
+          == (is_used(polygons[..done], text)
+            or any i in 0..side { unicode.nfc(polygon[i]) == text })
       }
 
-      if seen.has(label) {
+      if problem_with_label(label) is some(problem) { return problem }
+      composed = unicode.nfc(label)
+      if seen.has(composed) {
         return "Two edges are labeled {label}. Give each edge its own label."
       }
 
-      seen.add(label)
+      seen.add(composed)
     }
   }
 
@@ -37,6 +40,23 @@ pub fn problem_with(polygons: [Polygon]) -> Text? {
   }
 
   none
+}
+
+// This isn't part of the type Label, since saved games have to open whatever their labels.
+pub fn problem_with_label(label: Str) -> Text? {
+  claim (result is none) == is_all_visible(label)
+
+  if not label.chars.any(is_invisible) { return none }
+  var spelled = ""
+  for char in label.chars {
+    spelled.add(if is_invisible(char) { "[U+{Int(char).hex(4).upper_ascii()}]" } else { "{char}" })
+  }
+
+  "“{spelled}” has an invisible character. Type it again."
+}
+
+fn is_invisible(char: Char) -> Bool {
+  unicode.category(char) is :control or unicode.is_default_ignorable(char)
 }
 
 spec fn have_visible_labels(polygons: [Polygon]) -> Bool {
@@ -55,13 +75,13 @@ spec fn is_all_visible(label: Str) -> Bool {
 spec fn have_own_labels(polygons: [Polygon]) -> Bool {
   every i, polygon in polygons {
     polygon.all_distinct(label => unicode.nfc(label))
-      and every label in polygon { not is_used(polygons[..i], label) }
+      and every label in polygon { not is_used(polygons[..i], unicode.nfc(label)) }
   }
 }
 
-spec fn is_used(polygons: [Polygon], text: Str) -> Bool {
+spec fn is_used(polygons: [Polygon], composed: Str) -> Bool {
   any polygon in polygons {
-    any label in polygon { unicode.nfc(label) == unicode.nfc(text) }
+    any label in polygon { unicode.nfc(label) == composed }
   }
 }
 

@@ -3,6 +3,8 @@ import test_tabs { css }
 import server/scenarios
 import ./classroom { Classroom }
 import ./main { play }
+import ./old_data
+import ./practice_page { glue_by_hand }
 
 with scenarios, test_tabs
 
@@ -55,5 +57,27 @@ test "New game and Practice refuse them as they're typed" {
     // It would be no help to say that this is too long.
     tab.type("Labels of polygon 1", "abc\u{200b} b c d")
     expect tab.texts(css("p.empty")).first() == invisible("abc[U+200B]")
+  })
+}
+
+test "a game that was once saved with such labels is listed, played to its end and replayed" {
+  old_data.play_from_old_release(() => {
+    (room, square) = (Classroom(), "a a\u{200b} \u{e9} e\u{301}")
+    id = old_data.game_unchecked(room, square)
+    old_data.upgrade()
+
+    ann = room.ann.open_tab("/")
+    ann.click(css(".my-turn"))
+    glue_by_hand(ann, "a", "\u{e9}", "Straight: Cylinder")
+    glue_by_hand(room.bo.open_tab("/games/{id}"), "a\u{200b}", "e\u{301}", "Straight: Torus")
+
+    tess = room.tess.open_tab("/games/{id}")
+    expect tess.is_visible("Ann won")
+    tess.click("First position")
+    expect tess.texts(css(".word")) == [square]
+    for name in ["Cylinder", "Torus"] {
+      tess.click("Next move")
+      expect tess.texts(css(".piece .name")) == [name]
+    }
   })
 }

@@ -1,17 +1,21 @@
 // Saved data may have things in it that the server would refuse today. These scenes begin on a
 // stand-in for an older release, which saves them, and go on with the real server.
+import json { Json }
 import server/backend
 import server/http
 import server/members
+import server/private_rows { Private }
 import server/saved_state
 import server/scenarios { start }
 import server/verbs { Verbs }
+import ../share/board { board_from }
 import ./account { signed_in }
+import ./classroom { Classroom }
 import ./main { play_on }
 import ./people
 import ./roles { Role }
 import ./routes
-import ./state { database }
+import ./state { database, Game, Targets }
 
 pub fn play_from_old_release(scene: fn()) {
   play_on(either_release, scene)
@@ -21,6 +25,13 @@ pub fn upgrade() { start(["RELEASE=new"]) }
 
 pub fn promote_unchecked(id: Str, role: Role) {
   expect signed_in("admin").post("/old/roles/{id}/{role.rank()}", "").status() == 204
+}
+
+// Saves what `square_game` would, on other labels, and returns its id.
+pub fn game_unchecked(room: Classroom, square: Str) -> Text {
+  body = json.encode(SetUp { square, first_id: room.ann_id, second_id: room.bo_id })
+  expect room.tess.post("/old/games/1", body).status() == 204
+  "1"
 }
 
 fn either_release() -> u8 {
@@ -42,6 +53,7 @@ fn old_main() {
       router => {
         routes.add(edit router)
         router.write("POST /old/roles/:id/:rank", save_role)
+        router.write("POST /old/games/:id", save_game)
       },
     )
   }
@@ -50,5 +62,20 @@ fn old_main() {
 fn save_role(staff: http.Staff<Text>, id: Text, rank: Int) {
   database.change(staff, (_, tx) => {
     members.set_role(edit tx, id, rank, members.as_staff(staff), database)
+  })
+}
+
+data SetUp is Json { square: Text, first_id: Text, second_id: Text }
+
+fn save_game(staff: http.Staff<Text>, id: Text, set_up: SetUp) {
+  database.change(staff, (db, tx) => {
+    db.games.insert(id, Game {
+      tutor_id: tx.user_id,
+      first_id: set_up.first_id,
+      second_id: set_up.second_id,
+      board: board_from(set_up.square),
+      changed_at: tx.now,
+    })
+    db.targets.insert(id, Private(id, Targets { first: :torus, second: :klein_bottle }))
   })
 }

@@ -19,6 +19,7 @@ pub fn read_lines(lines: [Text]) -> Reading {
   for line in lines {
     var labels = List<Label>()
     for word in words_in(line) {
+      if setting_out.problem_with_label(word) is some(problem) { return :wrong(problem) }
       label =
         Label.of(word) else return :wrong("“{word}” is too long. A label has 1 to 3 characters.")
       labels.push(label)
@@ -34,8 +35,10 @@ pub fn read_lines(lines: [Text]) -> Reading {
   :ready(polygons)
 }
 
+// `unicode.words` would also split at U+FEFF, which is invisible, and so has to be refused.
 pub fn words_in(line: Str) -> List<Text> {
-  unicode.words(line.replace(",", " ")).map(word => Text(word))
+  parts = unicode.split_where(line, char => char.is_space() or char == ',')
+  parts.filter(part => not part.is_empty()).map(word => Text(word))
 }
 
 // A comma that was typed in a line is written as a line break, which can't be typed there.
