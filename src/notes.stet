@@ -3,7 +3,7 @@ import calls
 import server/backend { Tx, User }
 import ./access
 import ./account
-import ./promises { is_visible }
+import ./promises { is_players_note, is_visible }
 import ./state { Note, State, max_notes }
 
 pub type NoteText = state.NoteText
@@ -12,6 +12,7 @@ pub data NoteView {
   key id: Text,
   move: Size,
   author: Text,
+  is_by_player: Bool,  // If not, its author was a tutor when they wrote it.
   text: Text,
   written_at: Moment,
   may_remove: Bool,
@@ -25,10 +26,17 @@ export query list(user: User, db: State, game_id: Text) -> List<NoteView> {
     every note in result { db.notes.row((game_id, note.id))?.text == note.text }
   }
 
+  // A player's note never passes for a tutor's, or the reverse, whatever their names and roles.
+  claim if succeeds {
+    every note in result { note.is_by_player == is_players_note(db, game_id, note.id) }
+  }
+
+  game = access.game(db, user, game_id)
   shown = access.notes(db, user, game_id).map((((_, id), note)) => NoteView {
     id,
     move: note.move,
     author: account.name_of(db.names, note.author_id),
+    is_by_player: game.has_player(note.author_id),
     text: note.text,
     written_at: note.written_at,
     may_remove: access.may_remove(user, note),

@@ -1,10 +1,11 @@
 import test_tabs { css }
-import server/scenarios { becomes_true }
+import server/scenarios { TestClient, becomes_true }
 import ../share/board { straight }
-import ./account { joined }
+import ./account { joined, signed_in }
 import ./classroom { Classroom }
 import ./main { play }
 import ./moves
+import ./people { invited, joined_as }
 
 with scenarios
 
@@ -76,5 +77,33 @@ test "one person can't bury a game in notes, or use up anyone else's room" {
     room.ann.send(Server.notes.remove(id, room.ann.send(Server.notes.list(id))[0].id))
     room.ann.send(adding)
     expect room.tess.send(Server.notes.list(id)).size == 201
+  })
+}
+
+fn badges(person: TestClient, id: Str) -> List<Text> {
+  person.open_tab("/games/{id}").texts(css(".note .badge"))
+}
+
+test "a student's note doesn't pass for that of a tutor with the same name" with test_tabs {
+  play(() => {
+    (namesake, namesake_id) = joined_as("Tess", "other-tess")
+    room = Classroom { ..Classroom(), ann: namesake, ann_id: namesake_id }
+    id = room.finished_square_game()
+    for author in [copy room.ann, copy room.tess] { author.send(Server.notes.add(id, 2, "Tutor")) }
+
+    expect room.bo.send(Server.notes.list(id)).map(note => note.author) == ["Tess", "Tess"]
+    expect badges(room.bo, id) == ["Student", "Tutor"]
+  })
+}
+
+test "a note's badge goes by who played, and not by anyone's role today" with test_tabs {
+  play(() => {
+    (room, admin, (uma, uma_id)) = (Classroom(), signed_in("admin"), invited("Uma", :tutor))
+    id = room.finished_square_game()
+    uma.send(Server.notes.add(id, 1, "By Uma"))
+    admin.send(Server.people.set_role(room.ann_id, :tutor))
+    room.ann.send(Server.notes.add(id, 2, "By Ann"))
+    admin.send(Server.people.set_role(uma_id, :student))
+    expect badges(room.bo, id) == ["Tutor", "Student"]
   })
 }

@@ -14,6 +14,14 @@ pub fn invited(name: Str, role: Role = :student) -> (TestClient, Text) {
   (signed_in(name), id_of(admin, name))
 }
 
+// Returns a student whose name isn't that of their mailbox, and their account's id.
+pub fn joined_as(name: Str, mailbox: Str) -> (TestClient, Text) {
+  (email, since) = (Text("{mailbox}@example.com"), checkpoint())
+  _ = anonymous().post_call(Server.account.join(name, email, "a-password", none))
+  anonymous().send(Server.account.join(name, email, "a-password", mailed_code(mailbox, since)))
+  (signed_in(mailbox), id_of(signed_in("admin"), mailbox))
+}
+
 fn id_of(staff: TestClient, name: Str) -> Text {
   everyone = staff.send(Server.people.list())
   copy (everyone.first_where(it => it.email.equals_no_case_ascii("{name}@example.com"))

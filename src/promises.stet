@@ -89,6 +89,13 @@ pub spec fn is_status(status: Status, game: Game, first: Secret?, second: Secret
   }
 }
 
+// ## Notes
+
+pub spec fn is_players_note(db: State, game_id: Str, id: Str) -> Bool {
+  (some(game), some(note)) = (db.games.row(game_id), db.notes.row((game_id, id))) else return false
+  note.author_id == game.first_id or note.author_id == game.second_id
+}
+
 // ## Changes
 
 pub spec fn is_playing(db: State, user_id: Str) -> Bool {

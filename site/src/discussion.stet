@@ -51,10 +51,16 @@ view NoteRow(game_id: Str, note: NoteView, is_current: Bool, on.go) {
   }
 
   <li class="note">
-    <button class="small" aria-pressed={is_current} on.click={on.go()}>
-      if note.move == 0 { "Start" } else { "Move {note.move}" }
-    </button>
-    <div>
+    // The badge has a column that the author's name and text can't reach.
+    <div class="about">
+      <span class="badge" class.primary={not note.is_by_player}>
+        if note.is_by_player { "Student" } else { "Tutor" }
+      </span>
+      <button class="small" aria-pressed={is_current} on.click={on.go()}>
+        if note.move == 0 { "Start" } else { "Move {note.move}" }
+      </button>
+    </div>
+    <div class="written">
       <p>{note.text}</p>
       <small>"{note.author} · " <RelativeTime at={note.written_at} is_past={true}/></small>
     </div>
