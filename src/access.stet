@@ -121,11 +121,20 @@ pub fn game_to_discuss(db: State, user: User, id: Str) -> Game {
   saved
 }
 
-pub fn may_remove(user: User, note: Note) -> Bool { note.author_id == user.id }
+pub fn may_remove(user: User, saved: Game, note: Note) -> Bool {
+  note.author_id == user.id or (supervises(user, saved) and saved.has_player(note.author_id))
+}
 
-pub fn check_own_note(db: State, user: User, game_id: Str, id: Str) {
-  _ = game(db, user, game_id)
+pub fn check_may_remove(db: State, user: User, game_id: Str, id: Str) {
+  saved = game(db, user, game_id)
   note =
     db.notes.get((game_id, id)) else fail calls.not_found("That note has already been removed.")
-  if not may_remove(user, note) { fail calls.forbidden("Only its author can remove a note.") }
+  if may_remove(user, saved, note) { return }
+  if saved.has_player(note.author_id) {
+    fail calls.forbidden(
+      "Only its author, or a tutor who didn't play, can remove a student's note."
+    )
+  }
+
+  fail calls.forbidden("Only its author can remove a tutor's note.")
 }

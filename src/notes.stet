@@ -3,7 +3,7 @@ import calls
 import server/backend { Tx, User }
 import ./access
 import ./account
-import ./promises { is_players_note, is_visible }
+import ./promises { is_players_note, is_removable, is_visible }
 import ./state { Note, State, max_notes }
 
 pub type NoteText = state.NoteText
@@ -15,6 +15,7 @@ pub data NoteView {
   is_by_player: Bool,  // If not, its author was a tutor when they wrote it.
   text: Text,
   written_at: Moment,
+  is_mine: Bool,
   may_remove: Bool,
 }
 
@@ -31,6 +32,11 @@ export query list(user: User, db: State, game_id: Text) -> List<NoteView> {
     every note in result { note.is_by_player == is_players_note(db, game_id, note.id) }
   }
 
+  // They're offered just the removals that would be accepted.
+  claim if succeeds {
+    every note in result { note.may_remove == is_removable(db, user, game_id, note.id) }
+  }
+
   game = access.game(db, user, game_id)
   shown = access.notes(db, user, game_id).map((((_, id), note)) => NoteView {
     id,
@@ -39,7 +45,8 @@ export query list(user: User, db: State, game_id: Text) -> List<NoteView> {
     is_by_player: game.has_player(note.author_id),
     text: note.text,
     written_at: note.written_at,
-    may_remove: access.may_remove(user, note),
+    is_mine: note.author_id == user.id,
+    may_remove: access.may_remove(user, game, note),
   })
 
   shown.sorted_by(note => note.move)
@@ -87,12 +94,10 @@ export mutation add(
 
 // A note can't be edited, so its id is enough to say what the person saw.
 export mutation remove(user: User, edit db: State, game_id: Text, id: Text) {
-  claim succeeds
-    == (is_visible(old db, user, game_id)
-      and (old db).notes.row((game_id, id))?.author_id == user.id)
+  claim succeeds == is_removable(old db, user, game_id, id)
   claim if succeeds { not db.notes.has((game_id, id)) }
   claim db.notes.differs_only_at((old db).notes, (game_id, id))
 
-  access.check_own_note(db, user, game_id, id)
+  access.check_may_remove(db, user, game_id, id)
   db.notes.remove((game_id, id))
 }

@@ -1,3 +1,5 @@
+import sim
+import tasks
 import test_tabs { css }
 import server/scenarios { TestClient, becomes_true }
 import ../share/board { straight }
@@ -54,7 +56,8 @@ test "notes are refused during play, from strangers, and on moves that weren't m
     expect cy.send(Server.notes.list(id)) fails e and e.kind is :not_found
 
     removing = Server.notes.remove(id, room.bo.send(Server.notes.list(id))[0].id)
-    expect room.bo.send(removing) fails e and e.message == "Only its author can remove a note."
+    expect room.bo.send(removing) fails e
+      and e.message == "Only its author can remove a tutor's note."
     room.tess.send(removing)
     expect room.tess.send(removing) fails e and e.message == "That note has already been removed."
   })
@@ -74,8 +77,11 @@ test "one person can't bury a game in notes, or use up anyone else's room" {
 
     room.tess.send(adding)
     room.ann.send(Server.notes.add(other_id, 0, "Hm"))
-    room.ann.send(Server.notes.remove(id, room.ann.send(Server.notes.list(id))[0].id))
-    room.ann.send(adding)
+    for remover in [copy room.ann, copy room.tess] {
+      remover.send(Server.notes.remove(id, room.ann.send(Server.notes.list(id))[0].id))
+      room.ann.send(adding)
+    }
+
     expect room.tess.send(Server.notes.list(id)).size == 201
   })
 }
@@ -105,5 +111,68 @@ test "a note's badge goes by who played, and not by anyone's role today" with te
     room.ann.send(Server.notes.add(id, 2, "By Ann"))
     admin.send(Server.people.set_role(uma_id, :student))
     expect badges(room.bo, id) == ["Tutor", "Student"]
+  })
+}
+
+test "a tutor removes a student's note after confirming, and nobody removes any other"
+    with test_tabs {
+  play(() => {
+    (room, admin, (uma, _)) = (Classroom(), signed_in("admin"), invited("Uma", :tutor))
+    id = room.finished_square_game()
+    for author in [copy room.ann, copy room.bo, copy room.tess, copy uma] {
+      author.send(Server.notes.add(id, 2, "By {author.name}"))
+    }
+
+    [_, by_bo, by_tess, by_uma] = uma.send(Server.notes.list(id))
+        .map(it => Server.notes.remove(id, it.id))
+      else panic("there should be four notes")
+    expect room.tess.send(by_uma) fails e and e.kind is :forbidden
+    expect admin.send(by_uma) fails e and e.kind is :forbidden
+    expect room.ann.send(by_bo) fails e and e.kind is :forbidden
+    expect room.ann.send(by_tess) fails e and e.kind is :forbidden
+
+    tab = room.tess.open_tab("/games/{id}")
+    expect tab.texts(css(".note:has(button.icon) p")) == ["By Ann", "By Bo", "By Tess"]
+    tab.click("Remove Bo's note")
+    tab.click("Cancel")
+    tab.click("Remove Ann's note")
+    expect tab.is_visible("Remove Ann's note?")
+    tab.click("Remove")
+    expect tab.texts(css(".note p")) == ["By Bo", "By Tess", "By Uma"]
+  })
+}
+
+test "a player who is later made a tutor is still a student in that game's notes" {
+  play(() => {
+    (room, (uma, _)) = (Classroom(), invited("Uma", :tutor))
+    id = room.finished_square_game()
+    signed_in("admin").send(Server.people.set_role(room.ann_id, :tutor))
+    for author in [copy room.bo, copy room.ann] { author.send(Server.notes.add(id, 2, "Hm")) }
+
+    [bos, anns] = room.ann.send(Server.notes.list(id)) else panic("there should be two notes")
+    expect anns.may_remove and not bos.may_remove
+    expect room.ann.send(Server.notes.remove(id, bos.id)) fails e
+      and e.message == "Only its author, or a tutor who didn't play, can remove a student's note."
+    uma.send(Server.notes.remove(id, anns.id))
+    expect room.bo.send(Server.notes.list(id)).map(note => note.author) == ["Bo"]
+  })
+}
+
+test "if its author and a tutor remove a note at once, one is told that it has gone" (
+  _seed: sim.Seed,
+) {
+  set_time_limit(2m)
+  play(() => {
+    room = Classroom()
+    id = room.finished_square_game()
+    for _ in 0..2 { room.ann.send(Server.notes.add(id, 2, "Hm")) }
+
+    [rude, other] = room.bo.send(Server.notes.list(id)) else panic("there should be two notes")
+    (removers, removing) = ([copy room.ann, copy room.tess], Server.notes.remove(id, rude.id))
+    simulate(only: [], () => {
+      statuses = tasks.map_index(2, i => removers[i].post_call(removing).status())
+      expect statuses.sorted() == [200, 404]
+      expect room.bo.send(Server.notes.list(id)) == [copy other]
+    })
   })
 }

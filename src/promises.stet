@@ -96,6 +96,16 @@ pub spec fn is_players_note(db: State, game_id: Str, id: Str) -> Bool {
   note.author_id == game.first_id or note.author_id == game.second_id
 }
 
+// Its author may remove a note, and a tutor who didn't play may remove either player's.
+pub spec fn is_removable(db: State, user: User, game_id: Str, id: Str) -> Bool {
+  (some(game), some(note)) = (db.games.row(game_id), db.notes.row((game_id, id))) else return false
+  if note.author_id == user.id { return is_visible(db, user, game_id) }
+  is_players_note(db, game_id, id)
+    and user.role >= Role.tutor.rank()
+    and user.id != game.first_id
+    and user.id != game.second_id
+}
+
 // ## Changes
 
 pub spec fn is_playing(db: State, user_id: Str) -> Bool {

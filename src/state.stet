@@ -159,10 +159,28 @@ pub State is saved_state.Stored {
     kept_targets_stay = tx.keeps_rule("a game's targets never change", targets_stay)
     proved require kept_targets_stay
 
-    own_notes = notes.all_old_rows(before.notes, note => note.author_id == tx.user_id)
-      and notes.all_new_values(before.notes, note => note.author_id, id => id == tx.user_id)
-    kept_own_notes = tx.keeps_rule("only its author writes or removes a note", own_notes)
+    own_notes = notes.all_changes(before.notes, (_, old_note, new_note) => {
+      note = new_note else return true
+      note.author_id == tx.user_id and (old_note is none or old_note?.author_id == tx.user_id)
+    })
+
+    kept_own_notes = tx.keeps_rule("only its author writes or alters a note", own_notes)
     proved require kept_own_notes
+
+    removed_by_right = notes.all_changes(before.notes, (key, old_note, new_note) => {
+      (some(was), none) = (old_note, new_note) else return true
+      if was.author_id == tx.user_id { return true }
+      tx.role >= Role.tutor.rank()
+        and games.get(key.0) is some(game)
+        and game.has_player(was.author_id)
+        and not game.has_player(tx.user_id)
+    })
+
+    kept_removed_by_right = tx.keeps_rule(
+      "a note is removed by its author, or a player's by a tutor who didn't play",
+      removed_by_right,
+    )
+    proved require kept_removed_by_right
 
     notes_wait = notes.all_changes(before.notes, (key, _, note) => {
       note is none or (games.get(key.0) is some(game) and game.is_over())

@@ -114,13 +114,34 @@ fn with_anns_note(game: Game) -> State {
   noted
 }
 
-test "a note waits until its game is over, and only its author writes or removes it" {
+test "a note waits until its game is over, and only its author writes it" {
   over = Game { ..new_game(), is_stopped: true }
   expect is_allowed("ann", :student, state_with(over), with_anns_note(over))
-  expect is_allowed("ann", :student, with_anns_note(over), state_with(over))
   expect not is_allowed("tess", :tutor, state_with(over), with_anns_note(over))
-  expect not is_allowed("tess", :tutor, with_anns_note(over), state_with(over))
   expect not is_allowed("ann", :student, state_with(new_game()), with_anns_note(new_game()))
+}
+
+fn with_note_by(author_id: Str, text: NoteText = "Hm") -> State {
+  var noted = state_with(Game { ..new_game(), is_stopped: true })
+  noted.notes.insert(("1", "1"), Note { author_id, move: 0, text, written_at: Moment.epoch() })
+  noted
+}
+
+test "a note is removed by its author, or a player's by a tutor who didn't play" {
+  bare = state_with(Game { ..new_game(), is_stopped: true })
+  expect is_allowed("ann", :student, with_note_by("ann"), bare)
+  expect is_allowed("uma", :tutor, with_note_by(each("ann", "bo", "uma")), bare)
+  expect not is_allowed("cy", :student, with_note_by("ann"), bare)
+  for role in Role.all {
+    expect not is_allowed("bo", role, with_note_by("ann"), bare)
+    expect not is_allowed("ann", role, with_note_by("uma"), bare)
+    expect not is_allowed("tess", role, with_note_by("uma"), bare)
+  }
+}
+
+test "nobody rewrites another's note, takes it over, or puts their own in another's name" {
+  expect not is_allowed("tess", :tutor, with_note_by("ann"), with_note_by("ann", text: "Ha"))
+  expect not is_allowed(each("tess", "ann"), :tutor, with_note_by("ann"), with_note_by("tess"))
 }
 
 test "nobody adds a 201st note to a game, though they can remove one that's already there" {

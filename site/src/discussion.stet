@@ -44,8 +44,10 @@ pub view Discussion(game_id: Str, written: [NoteView], position: Size, on.go: In
 }
 
 view NoteRow(game_id: Str, note: NoteView, is_current: Bool, on.go) {
+  live removal = if note.is_mine { "Remove your note" } else { "Remove {note.author}'s note" }
+
   fn remove() {
-    if await dialog.confirm("Remove your note?", accept: "Remove", is_destructive: true) {
+    if await dialog.confirm("{@removal}?", accept: "Remove", is_destructive: true) {
       await Server.notes.remove(game_id, note.id)
     }
   }
@@ -65,7 +67,7 @@ view NoteRow(game_id: Str, note: NoteView, is_current: Bool, on.go) {
       <small>"{note.author} · " <RelativeTime at={note.written_at} is_past={true}/></small>
     </div>
     if note.may_remove {
-      <IconButton label="Remove your note" on.click={await remove()}>
+      <IconButton label={@removal} on.click={await remove()}>
         <Icon name={icons.trash}/>
       </IconButton>
     }
