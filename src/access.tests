@@ -1,6 +1,6 @@
 import server/access_test { Customer }
 import server/request_search
-import server/scenarios { anonymous }
+import server/scenarios { Reply, anonymous }
 import server/two_worlds
 import ../share/board { reversed, straight }
 import ../share/surface { Target }
@@ -9,8 +9,9 @@ import ./classroom { Classroom }
 import ./main { play }
 import ./moves
 import ./notes
-import ./people { invited }
+import ./people { invited, joined_as }
 import ./games
+import ./setup
 
 // This fails if a user can see or change what's another's, or use what's only for staff. It finds
 // each export by itself. If the app is meant to share
@@ -44,6 +45,27 @@ test "only tutors can tell what a student's email address is" with scenarios {
     for outsider in [copy room.bo, anonymous()] {
       expect outsider.send(room.setting_up("a b c d", :torus, :sphere)) fails _
     }
+  })
+}
+
+test "a student who has played two namesakes is sent neither one's address" with scenarios {
+  play(() => {
+    room = Classroom()
+    for mailbox in ["alex-one", "alex-two"] {
+      (alex, alex_id) = joined_as("Alex", mailbox)
+      id = Classroom { ..room, ann: alex, ann_id: alex_id }.finished_square_game()
+      alex.send(Server.notes.add(id, 0, "Hm"))
+    }
+
+    var replies: List<Reply> = [room.bo.post_call(Server.games.list())]
+    for game in room.bo.send(Server.games.list()) {
+      replies.push(room.bo.post_call(Server.games.one(game.id)))
+      replies.push(room.bo.post_call(Server.notes.list(game.id)))
+    }
+
+    expect replies.all(reply => reply.contains("Alex") and not reply.contains("alex-"))
+    expect room.bo.send(Server.people.list()) fails e and e.kind is :forbidden
+    expect room.bo.send(Server.setup.students()) fails e and e.kind is :forbidden
   })
 }
 

@@ -2,10 +2,11 @@
 import test_tabs { css }
 import server/scenarios { becomes_true, wait }
 import ../share/board { reversed, straight }
+import ./account { signed_in }
 import ./classroom { Classroom }
 import ./main { play }
 import ./moves
-import ./people { invited }
+import ./people { invited, joined_as }
 
 with scenarios, test_tabs
 
@@ -45,6 +46,40 @@ test "past games are listed newest first, and records leave out one that was sto
     bo = room.bo.open_tab("/")
     expect bo.texts(css(".stats dd")) == ["0", "1", "1", "2"]
     expect bo.count(css(".past tbody tr")) == 3 and not bo.is_visible("Standings")
+  })
+}
+
+fn standings(room: Classroom) -> List<Text> {
+  cells = room.tess.open_tab("/").texts(css(".standings td"))
+  cells.chunks(5).map(row => row.join(" "))
+}
+
+test "students who have the same name are told apart by their addresses, for tutors alone" {
+  play(() => {
+    room = Classroom()
+    [winners, losers] = ["alex-one", "alex-two"].map(mailbox => {
+      (alex, alex_id) = joined_as("Alex", mailbox)
+      Classroom { ..room, ann: alex, ann_id: alex_id }
+    }) else never
+
+    _ = winners.finished_square_game()
+    expect standings(room) == ["Alex alex-one@example.com 1 0 0 1", "Bo 0 0 1 0"]
+    losers.make_moves(losers.square_game(), [straight(0, 2), reversed(1, 3)])
+    rows: List<Text> = [
+      "Bo 1 0 1 1",
+      "Alex alex-one@example.com 1 0 0 1",
+      "Alex alex-two@example.com 0 0 1 0",
+    ]
+    expect standings(room) == rows
+    expect not room.bo.open_tab("/").screen().contains("@")
+
+    // A tutor who has a row still counts, but not one who has none, or a name that's only similar.
+    for id in [copy losers.ann_id, joined_as("Bo", "tutor-bo").1] {
+      signed_in("admin").send(Server.people.set_role(id, :tutor))
+    }
+
+    _ = joined_as("bo", "small-bo")
+    expect standings(room) == rows
   })
 }
 

@@ -3,7 +3,8 @@ import fields
 import extra/data_table { DataTable, column }
 import widgets/relative_time { RelativeTime }
 import ../../share/game_view { GameView }
-import ./records { Record }
+import ../../src/people
+import ./records { Record, with_addresses }
 import ./scoreboard { headline, pairing }
 
 data GameRow { id: Text, students: Text, targets: Text, score: Text, outcome: Text, ended: Moment }
@@ -44,15 +45,25 @@ pub view PastGames(games: [GameView]) {
   </DataTable>
 }
 
+// This is only for tutors, since nobody else may ask for addresses.
 pub view Standings(records: List<Record>) {
+  live everyone = Server.people.list()
+  live rows = @everyone.map(found => with_addresses(records, found))
   live columns = [
-    column("name", "Student"),
+    column("name", "Student", also_shows: ["email"]),
     column("won", "Won", numeric: true),
     column("drawn", "Drawn", numeric: true),
     column("lost", "Lost", numeric: true),
     column("points", "Points", numeric: true),
   ]
-  live table = data_table.table(records, record => record.id, @columns)
+  live table = data_table.table(@rows, record => record.id, @columns)
 
-  <DataTable table={@table} label="Standings"/>
+  <DataTable table={@table} label="Standings">
+    view cell(record, field) {
+      "{@table.cell_text(record, field)}"
+      if field == "name" and record.email is some(email) {
+        <div class="muted">{email}</div>
+      }
+    }
+  </DataTable>
 }

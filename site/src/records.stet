@@ -1,10 +1,12 @@
 // Adds up each student's finished games.
 import fields
 import ../../share/game_view { GameView }
+import ../../src/people { Person }
 
 pub data Record {
   key id: Text,
   name: Text,
+  email: Text? = none,
   is_me: Bool,
   won: Int = 0,
   drawn: Int = 0,
@@ -32,4 +34,21 @@ pub fn of(games: [GameView]) -> List<Record> {
   }
 
   by_student.values().sorted_by(record => (-record.won, -record.points))
+}
+
+// Gives an address to each student whose name another has too. The other may have no record yet, or
+// have become a tutor since they played.
+pub fn with_addresses(records: [Record], everyone: [Person]) -> List<Record> {
+  listed = Set.of(records.map(record => record.id))
+  var emails = Map<Text, Text>(), name_counts = Map<Text, Int>()
+  for person in everyone {
+    if person.role is not :student and not listed.has(person.id) { continue }
+    emails[person.id] = person.email
+    name_counts.get_or_insert(person.name, 0) += 1
+  }
+
+  records.map(record => {
+    is_shared = name_counts.get(record.name) is some(count) and count > 1
+    if is_shared { Record { ..record, email: emails.get(record.id) } } else { record }
+  })
 }
