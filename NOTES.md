@@ -69,6 +69,8 @@ None.
 - Notes are left only once a game is over, so that none can give a target away. Its students and
   the tutors can all read and write them. Each person may have 200 on a game, of up to 1,000
   characters each. A note that's been removed doesn't count, and removing one has to be confirmed.
+- Authors can remove their own notes for as long as they can see the game. So a tutor who's been made
+  a student can't, and nor can anyone else.
 - Names may repeat. So each note has a badge, apart from its author's name and its text. It says
   "Student" if the author played in that game, and otherwise "Tutor", whatever their role is today.
 - In the tutors' standings, students who have the very same name are each shown with their email

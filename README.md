@@ -4,9 +4,13 @@ A game for two topology students. A tutor sets out some polygons with labeled ed
 
     ADMIN_EMAIL=you@example.com ADMIN_PASSWORD=… stet run --watch    # needs Node 22.15 or later
 
-Open http://127.0.0.1:8081 and sign in. The admin is a tutor, and can appoint others under People. Admins can also demote or disable each other. Invite two students there, or let them create accounts, and press New game. `stet run` prints the mail that it would send.
+Open http://127.0.0.1:8081 and sign in. The admin is a tutor, and can appoint others under People, once any games that they play in are over. Admins can also demote or disable each other. Invite two students there, or let them create accounts, and press New game. `stet run` prints the mail that it would send.
 
 NOTES.md has the rules, and what was decided where the brief is silent. The topology is in share/, which the server (src/) and the page (site/) both use. Start at share/topology.stet, src/state.stet and src/access.stet.
+
+## Limits
+- A new label can't have a control or default-ignorable character, or equal another in Unicode's composed form (NFC). Labels that merely look alike, such as a Latin A and a Greek Α, are allowed. Saved games keep whatever labels they have.
+- Saved data may have someone who was promoted in the middle of a game. Their own account isn't told the opponent's target, and can't stop that game. But they can disable their opponent, and as an admin they can make another account a tutor. To rule that out, lower their role or stop the game.
 
 ## What's proved, and what's only tested
 Check both with `stet prove --thorough` and `stet test --thorough --scripts`. The proofs hold the code to two files of definitions: share/definitions.stet for the topology, and src/promises.stet for what the server says and accepts.
@@ -16,10 +20,14 @@ Check both with `stet prove --thorough` and `stet test --thorough --scripts`. Th
 | Each edge is glued at most once, and never to itself. A game is over just when it's stopped or no edge is free | |
 | A move is accepted just when the game is on, it's that student's turn, their screen has seen every move, and it joins two different free edges. That very gluing is saved, with its twist, and no other game changes | That it's saved once through crashes and retries, and that calls which overlap act as if they came one at a time. Each of three race tests has over 128 runs, in varied orders |
 | Whatever the mutation, students take turns, no move is changed, a game keeps its polygons, people and targets, and one that's over never changes | Joining, signing in, giving out roles, and that a visitor is refused |
+| Nobody's role is raised while they play in a game that's on, and only one function changes a role | That every other change of role is accepted, and what the admin is told |
+| A new game's labels have no control or default-ignorable character, and no two are equal in composed form | That New game and Practice refuse those too, and say why, and that a saved game with such labels plays on |
 | Only a tutor who isn't in a game sets it up or stops it, and any such tutor can stop one that's on. A set-up is accepted just when its polygons, students and targets are allowed, and each student gets the target that was chosen for them. Its polygons always allow a third target, so neither student can work out the other's by elimination | Which targets some polygons can make. That's compared with every ending of eight small boards |
-| Notes wait for the end, and only their author writes or removes one. Just those who may see the game can read and add them, up to 200 each. A note is saved as it was written, and removing one removes just that | That all of a game's notes are listed, in order, with their moves and authors |
+| Notes wait for the end, and only their author writes or alters one. One is removed only by its author or, if they played in that game, by any tutor who didn't. Just those who may see the game can read and add them, up to 200 each. A note is saved as it was written, and removing one removes just that | That all of a game's notes are listed, in order, with their moves and authors |
+| A reply marks a note as a player's just when its author played in that game, and as removable just when its reader may remove it | The badges and the buttons that the page draws from those |
+| | That the standings give namesakes their addresses, and that no student is sent anyone else's |
 | A student is sent only the games that they play in, singly or in their list, which has them all. A tutor's list has every game. None comes twice | The list's order, and a game's names, date and Stop button |
-| A student is always told their own target, and their opponent's just when the game is over, even if they've been made a tutor. Any other tutor is told both | |
+| A student is always told their own target, and their opponent's just when the game is over, whatever their role. Any other tutor is told both | |
 | Until the end, a student is sent the same game and the same list of games whatever their opponent's target is. Only one function may open a saved target, only setting up a game may make one that could be compared with it, and no index may hold one | That no other reply or refusal differs |
 | In a reply, a student's points count the pieces of that game's saved board that have no free edges, and have their own saved target's one-sidedness and corners − edges + faces. Whoever has more wins, equal points draw, and a stopped game has no winner | The two numbers that stand for each target, and the names of surfaces |
 | Corners merge, and polygons are in one piece, just when a chain of gluings joins them. Each polygon is in exactly one piece, whose corners, edges and free edges are counted rightly. It's one-sided just when no turning over of its polygons undoes every twist. Renaming edges changes no piece | The count of holes, which names a piece that's still open, and that turning or reordering polygons changes nothing |

@@ -17,9 +17,7 @@ import ./roles { Role }
 import ./routes
 import ./state { database, Game, Targets }
 
-pub fn play_from_old_release(scene: fn()) {
-  play_on(either_release, scene)
-}
+pub fn play_from_old_release(scene: fn()) { play_on(either_release, scene) }
 
 pub fn upgrade() { start(["RELEASE=new"]) }
 
@@ -76,6 +74,7 @@ fn save_game(staff: http.Staff<Text>, id: Text, set_up: SetUp) {
       board: board_from(set_up.square),
       changed_at: tx.now,
     })
+
     db.targets.insert(id, Private(id, Targets { first: :torus, second: :klein_bottle }))
   })
 }
