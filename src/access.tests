@@ -11,6 +11,7 @@ import ./moves
 import ./notes
 import ./people { invited, joined_as }
 import ./games
+import ./roles { Role }
 import ./setup
 
 // This fails if a user can see or change what's another's, or use what's only for staff. It finds
@@ -110,6 +111,12 @@ fn set_up_users(name: Str) -> Customer {
   ((tutor, tutor_id), (leaver, leaver_id)) =
     (invited("tutor-{name}", :tutor), invited("left-{name}", :tutor))
   admin.send(Server.people.invite("new-{name}", "new-{name}@example.com", :student))
+
+  // The students below have games on, so they can't be promoted.
+  (_, spare_id) = invited("spare-{name}")
+  for role in [Role.tutor, Role.admin, Role.student] {
+    admin.send(Server.people.set_role(spare_id, role))
+  }
 
   ((ann, ann_id), (bo, bo_id)) = (invited(name), invited("rival-{name}"))
   room = Classroom { tess: tutor, ann, bo, tess_id: tutor_id, ann_id, bo_id }
