@@ -14,6 +14,8 @@ None.
 - A student is always told their own target, and the end reveals both.
 - Nobody is told their opponent's target before the end, whatever their role. The opponent's points
   are hidden too, since a point would give the target away.
+- Until the end, nothing that a player is sent or shown depends on their opponent's target. So until
+  then no player gets a forecast or a mistake, whatever their role.
 - Nobody's role rises while they play in a game that's on, even one with no move yet, and even if
   their account is disabled.
 - A new game's polygons allow at least three targets, so that a student's own doesn't tell them the
@@ -27,11 +29,17 @@ None.
 - The two students take turns. A turn is one gluing, and nobody can take it for them.
 - Every legal move is accepted, and is saved as it was asked for.
 - A move is never changed or taken back, and a game is never removed.
-- A game's polygons, students and targets never change. The students differ, and so do the targets.
+- A game's polygons, students, targets and Hints switch never change. The students differ, and so do
+  the targets.
 - Nothing is glued once a game is over.
 - A point is given only for a connected piece with no free edges that is the student's target, and
   every such piece gives one.
 - How the polygons are labeled makes no difference to what a piece is, or to the points.
+
+### Reach and forecasts
+- A target is called out of reach exactly when no further gluings, by anyone, can close one more
+  piece that is that target.
+- A better move is always legal, and keeps the forecast.
 
 ## Other rules
 - Straight means no twist, as when two sheets lie face up and are taped together. So a square's
@@ -51,8 +59,8 @@ None.
 - A target that can't be made from the polygons is refused.
 - A game is refused if all its polygons have two edges. Those make only a sphere or a projective
   plane, so each student would know the other's target. The practice board allows them.
-- An unfair game isn't refused, and the form only warns. On a single polygon, one reversed gluing by
-  the opponent rules out any two-sided target.
+- An unfair game isn't refused. New game shows the opening forecast once the polygons and both
+  targets are allowed.
 - Only students whose accounts aren't disabled, and who have accepted any invitation, can be given
   a game.
 - An admin who tries to promote a player is told that their games must finish or be stopped first.
@@ -60,11 +68,30 @@ None.
 - The student with more points wins, and equal points are a draw. A stopped game shows its targets
   and points, but has no winner, and isn't counted in anyone's record.
 - A move that's sent from a screen that hasn't seen the latest move is refused.
-- While a game is on, its screen can cover the targets and points. A tutor's starts that way, in case
-  it's on a projector.
+- While a game is on, its screen can cover the targets, points, reach, warnings, forecasts and marks.
+  A tutor's starts that way, in case it's on a projector.
+- The scoreboard gives the points at the position shown and, while an edge is free there, whether
+  each target is within reach.
+- A move loses a target if it was within reach before, isn't after, and that move didn't score it.
+  The list of moves marks each such move, and says whose target it was.
+- Hints are on unless the tutor turns them off in New game, and both students see which. With them, a
+  player sees their own target's reach and marks during play, and the preview warns of a gluing that
+  would lose it, which stays allowed. Games saved before there were hints have none.
+- A position's forecast is a win for one student or a draw: the result if both knew both targets and
+  played their best, counting the points already scored. A board of up to 20 edges always has one. A
+  larger board has one once at most 12 edges are free, and until then says "Too early to tell".
+- A move is a mistake if there's a forecast before it, and the one after is worse for the mover.
+  Winning by less is no mistake. Its better move is the first gluing that keeps the forecast, by first
+  edge and then second in the order set out, with straight before reversed.
+- Once a game is over, even if it was stopped, everyone who may see it gets forecasts, mistakes and
+  both targets' reach. A tutor who isn't playing gets them at any time, hints or not.
 - Polygons that are being set out, for a game or for practice, outlast Back and a reload. A new
   game's targets don't, so that the next person at the computer can't find them.
-- Practice gluings aren't kept. They go when the screen is left or reloaded.
+- "Practice from here" opens Practice at the position shown, and "Try it" with a better move made in
+  place of its mistake. Undo goes back through the game's moves too. The link has no names or targets.
+- Gluings made in Practice aren't kept, so a reload returns to the position that was opened. A link
+  with impossible gluings says so, and shows the bare polygons. Changing the polygons clears the
+  gluings.
 - A student sees what a gluing would make before they commit to it, and can look back at any move.
 - Notes are left only once a game is over, so that none can give a target away. Its students and
   the tutors can all read and write them. Each person may have 200 on a game, of up to 1,000
