@@ -80,6 +80,19 @@ pub fn Board.free_edges(self) -> List<Size> {
   List.filled_by(@edge_count(), edge => Size(edge)).filter(edge => @is_free(edge))
 }
 
+// Each gluing that could come next, by first edge and then second, with straight before reversed.
+pub fn Board.legal_gluings(self) -> List<Gluing> {
+  free = @free_edges()
+  var found = List<Gluing>()
+  for i, first in free {
+    for second in free[i + 1..] {
+      for twist in Twist.all { found.push(Gluing { first, second, twist }) }
+    }
+  }
+
+  found
+}
+
 // The board as it was after this many moves.
 pub fn Board.after(self, moves: Size) -> Board {
   require moves <= @gluings.size

@@ -1,3 +1,5 @@
+import random
+
 // Reads polygons that are written as "a b c, d e f".
 pub fn polygons_from(text: Str) -> List<Polygon> {
   text.split(',').list().map(part => {
@@ -16,6 +18,38 @@ pub fn board_from(polygons: Str, gluings: [Gluing] = []) -> Board {
   }
 
   board
+}
+
+pub fn next_boards(board: Board) -> List<Board> {
+  board.legal_gluings().map(gluing => board.glued(gluing) else panic("it's legal"))
+}
+
+// A game on 1 to 6 polygons of any size, with an even number of edges, played until this many are
+// free. Most gluings are straight and join edges that are close, since a piece that's glued anyhow
+// soon has too many cross-caps to be any target.
+pub fn random_board(edit rng: random.Rng, free_edges: Int) -> Board {
+  var sides = List.filled_by(1 + rng.below(max_polygons), _ => 2 + rng.below(max_sides - 1))
+  if sides.sum() % 2 == 1 {
+    sides[0] += if sides[0] == max_sides { -1 } else { 1 }
+  }
+
+  var board = board_from(sides.map(count => "x ".repeat(count)).join(","))
+  while board.free_edges().size > free_edges {
+    var free = board.free_edges()
+    at = rng.below(free.size)
+    first = free.remove(at)
+    second = free[(at + rng.below([1, 1, 3, free.size][rng.below(4)])) % free.size]
+    twist: Twist = if rng.below(10) == 0 { :reversed } else { :straight }
+    board = board.glued(Gluing { first, second, twist }) else panic("both are free")
+  }
+
+  board
+}
+
+test "the legal gluings go by first edge, then second edge, then twist" {
+  expect board_from("a b c, d e", [straight(3, 1)]).legal_gluings() == [
+    straight(0, 2), reversed(0, 2), straight(0, 4), reversed(0, 4), straight(2, 4), reversed(2, 4),
+  ]
 }
 
 test "an edge can't be glued twice, whichever way round" {

@@ -1,4 +1,6 @@
-import ./board { Gluing, Twist, board_from, reversed, straight }
+import random
+import sim
+import ./board { Gluing, board_from, random_board, reversed, straight }
 
 fn reachable(polygons: Str, gluings: [Gluing]) -> List<Target> {
   Target.all.filter(target => is_within_reach(board_from(polygons, gluings), target))
@@ -35,14 +37,8 @@ fn compare_with_endings(board: Board, from: Int) {
       == ends.any(end => points(end, target) > points(pieces, target))
   }
 
-  free = board.free_edges().filter(edge => edge >= from)
-  for i, first in free {
-    for second in free[i + 1..] {
-      for twist in Twist.all {
-        next = board.glued(Gluing { first, second, twist }) else panic("both are free")
-        compare_with_endings(next, first)
-      }
-    }
+  for gluing in board.legal_gluings().filter(it => it.first >= from) {
+    compare_with_endings(board.glued(gluing) else panic("it's legal"), gluing.first)
   }
 }
 
@@ -58,4 +54,19 @@ test "at every position of eight edges, a target is within reach just when an en
     "a b, c d, e f, g h",
   )
   compare_with_endings(board_from(polygons), 0)
+}
+
+// If this holds at every position then the formula is exact, by induction on the free edges.
+test "in a game of any size, reach means that some gluing scores or keeps it" (seed: sim.Seed) {
+  set_time_limit(2m)
+  var rng = random.new(seed)
+  board = random_board(edit rng, 0)
+  for made in 0..=board.gluings.size {
+    open = open_shapes(board.after(made))
+    next = shapes.sequels(open)
+    for target in Target.all {
+      expect can_reach(open, target)
+        == next.any(it => it.closed == target.surface() or can_reach(it.open, target))
+    }
+  }
 }
