@@ -24,17 +24,16 @@ pub fn next_boards(board: Board) -> List<Board> {
   board.legal_gluings().map(gluing => board.glued(gluing) else panic("it's legal"))
 }
 
-// A game on 1 to 6 polygons of any size, with an even number of edges, played until this many are
-// free. Most gluings are straight and join edges that are close, since a piece that's glued anyhow
-// soon has too many cross-caps to be any target.
-pub fn random_board(edit rng: random.Rng, free_edges: Int) -> Board {
+// A finished game on 1 to 6 polygons of any size. Most gluings are straight and join edges that are
+// close, since a piece that's glued anyhow soon has too many cross-caps to be any target.
+pub fn random_board(edit rng: random.Rng) -> Board {
   var sides = List.filled_by(1 + rng.below(max_polygons), _ => 2 + rng.below(max_sides - 1))
   if sides.sum() % 2 == 1 {
     sides[0] += if sides[0] == max_sides { -1 } else { 1 }
   }
 
   var board = board_from(sides.map(count => "x ".repeat(count)).join(","))
-  while board.free_edges().size > free_edges {
+  while not board.is_complete() {
     var free = board.free_edges()
     at = rng.below(free.size)
     first = free.remove(at)

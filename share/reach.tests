@@ -60,7 +60,7 @@ test "at every position of eight edges, a target is within reach just when an en
 test "in a game of any size, reach means that some gluing scores or keeps it" (seed: sim.Seed) {
   set_time_limit(2m)
   var rng = random.new(seed)
-  board = random_board(edit rng, 0)
+  board = random_board(edit rng)
   for made in 0..=board.gluings.size {
     open = open_shapes(board.after(made))
     next = shapes.sequels(open)

@@ -17,7 +17,7 @@ fn sequel_on(board: Board) -> Sequel {
 test "the sequels are just what the board's own gluings leave" (seed: sim.Seed) {
   set_time_limit(2m)
   var rng = random.new(seed)
-  board = random_board(edit rng, 0)
+  board = random_board(edit rng)
   for made in max(board.gluings.size - 10, 0)..=board.gluings.size {
     position = board.after(made)
     expect Set.of(sequels(open_shapes(position))) == Set.of(next_boards(position).map(sequel_on))
