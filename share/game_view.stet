@@ -14,6 +14,7 @@ pub data GameView {
   players: [Player; 2],  // by seat
   board: Board,
   status: Status,
+  has_hints: Bool,
   changed_at: Moment,
   may_stop: Bool,
 }

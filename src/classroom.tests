@@ -24,17 +24,30 @@ pub fn Classroom.new() -> Classroom {
 }
 
 // The call that sets up a game in which Ann moves first.
-pub fn Classroom.setting_up(self, polygons: Str, anns: Target, bos: Target) -> ExportCall<Text> {
+pub fn Classroom.setting_up(
+  self,
+  polygons: Str,
+  anns: Target,
+  bos: Target,
+  has_hints: Bool = true,
+) -> ExportCall<Text> {
   Server.setup.start(
     polygons_from(polygons),
     Assignment { student_id: @ann_id, target: anns },
     Assignment { student_id: @bo_id, target: bos },
+    has_hints,
   )
 }
 
 // Has Tess set up that game, and returns its id.
-pub fn Classroom.game(self, polygons: Str, anns: Target = :torus, bos: Target = :sphere) -> Text {
-  @tess.send(@setting_up(polygons, anns, bos))
+pub fn Classroom.game(
+  self,
+  polygons: Str,
+  anns: Target = :torus,
+  bos: Target = :sphere,
+  has_hints: Bool = true,
+) -> Text {
+  @tess.send(@setting_up(polygons, anns, bos, has_hints))
 }
 
 // Plays a game's first moves, with Ann and Bo taking turns.

@@ -74,6 +74,7 @@ fn view_of(names: Names, user: User, known: KnownGame) -> GameView {
     ],
     board: game.board,
     status: status_of(game, first, second),
+    has_hints: game.has_hints,
     changed_at: game.changed_at,
     may_stop: access.may_stop(user, game),
   }

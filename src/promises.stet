@@ -38,8 +38,8 @@ pub spec fn are_targets_due(db: State, user: User, id: Str, told: (Target?, Targ
 
 // ## A game in a reply
 
-// It has its own saved board and students. Each student's target is their own saved one, their
-// points are for that target on that board, and the winner is whoever has more.
+// It has its own saved board, hints and students. Each student's target is their own saved one,
+// their points are for that target on that board, and the winner is whoever has more.
 pub spec fn is_true_view(db: State, user: User, shown: GameView) -> Bool {
   db.games.row(shown.id) is some(game)
     and are_targets_due(db, user, shown.id, targets_in(shown))
@@ -55,6 +55,7 @@ pub spec fn shows_game(shown: GameView, user: User, game: Game) -> Bool {
 
   (first, second) = (shown.players[0], shown.players[1])
   shown.board == game.board
+    and shown.has_hints == game.has_hints
     and shows_student(first, user, game.first_id, game.board)
     and shows_student(second, user, game.second_id, game.board)
     and is_status(shown.status, game, first.secret, second.secret)

@@ -32,6 +32,7 @@ export mutation start(
   polygons: List<Polygon>,
   first: Assignment,
   second: Assignment,
+  has_hints: Bool,
 ) -> Text {
   claim succeeds
     == (setting_out.problem_with(polygons) is none
@@ -47,6 +48,7 @@ export mutation start(
       and saved_targets(db, result) is some(targets)
       and saved.board.polygons == polygons
       and not saved.is_stopped
+      and saved.has_hints == has_hints
       and (saved.first_id, targets.first) == (first.student_id, first.target)
       and (saved.second_id, targets.second) == (second.student_id, second.target)
   }
@@ -75,6 +77,7 @@ export mutation start(
     second_id: second.student_id,
     board: Board(polygons),
     changed_at: tx.now,
+    has_hints,
   }
 
   id = tx.new_id()

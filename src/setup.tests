@@ -74,7 +74,7 @@ test "a game is refused if its students could work out each other's targets" {
 // The page's types can't hold a bad polygon, so this sends the JSON itself.
 fn status_for(room: Classroom, labels: [Text]) -> Int {
   body = json.fill(
-    `{"polygons": [?, ?], "first": {"student_id": ?, "target": "sphere"}, "second": {"student_id": ?, "target": "projective_plane"}}`,
+    `{"polygons": [?, ?], "first": {"student_id": ?, "target": "sphere"}, "second": {"student_id": ?, "target": "projective_plane"}, "has_hints": true}`,
     labels,
     ["v", "w", "x", "y", "z"][..4 + labels.size % 2],  // so that the edges are even
     room.ann_id,

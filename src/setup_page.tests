@@ -37,6 +37,22 @@ test "a tutor's game is saved as they set it out, and only once if the reply is 
   })
 }
 
+test "hints are on unless the tutor turns them off, and both students see which" {
+  play(() => {
+    (room, has_hints) = (Classroom(), each(true, false))
+    tab = room.tess.open_tab("/games/new")
+    expect tab.is_checked("Hints")
+    if not has_hints { tab.click("Hints") }
+    choose_students(tab, "Ann", "Bo")
+    choose_targets(tab, "Torus", "Sphere")
+    tab.click("Start the game")
+    for student in [copy room.ann, copy room.bo] {
+      expect student.open_tab(tab.address())
+        .is_visible(if has_hints { "Hints on" } else { "Hints off" })
+    }
+  })
+}
+
 test "a tutor's mistakes are explained" {
   play(() => {
     tab = Classroom().tess.open_tab("/games/new")

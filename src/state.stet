@@ -20,6 +20,7 @@ pub data Game {
   board: Board,
   changed_at: Moment,
   is_stopped: Bool = false,
+  has_hints: Bool = false,  // Games that were saved before there were hints have none.
 } where first_id != second_id and board.edge_count() % 2 == 0
 
 pub fn Game.has_player(self, user_id: Str) -> Bool { user_id == @first_id or user_id == @second_id }
@@ -128,8 +129,10 @@ pub State is saved_state.Stored {
       new_game is some(game) and has_same_set_up(was, game)
     })
 
-    kept_set_up_stays =
-      tx.keeps_rule("a game is never removed, and keeps its polygons and people", set_up_stays)
+    kept_set_up_stays = tx.keeps_rule(
+      "a game is never removed, and keeps its polygons, people and hints",
+      set_up_stays,
+    )
     proved require kept_set_up_stays
 
     moves_in_turn = games.all_changes(before.games, (_, old_game, new_game) => {
@@ -216,6 +219,7 @@ fn has_same_set_up(was: Game, game: Game) -> Bool {
     and game.tutor_id == was.tutor_id
     and game.first_id == was.first_id
     and game.second_id == was.second_id
+    and game.has_hints == was.has_hints
 }
 
 // This doesn't call `mover_id`, so that a mistake there can't change the rule too.

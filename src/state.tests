@@ -71,13 +71,14 @@ fn played(gluings: [Gluing]) -> Game {
   Game { ..new_game(), board: board_from("a b c d", gluings) }
 }
 
-test "a game is never removed, and keeps its polygons and people" {
+test "a game is never removed, and keeps its polygons, people and hints" {
   game = new_game()
   changed = each(
     Game { ..game, board: board_from("a b, c d") },
     Game { ..game, first_id: "cy" },
     Game { ..game, second_id: "cy" },
     Game { ..game, tutor_id: "tom" },
+    Game { ..game, has_hints: true },
   )
   expect not may_change("tess", :tutor, game, changed)
 

@@ -49,7 +49,13 @@ view GameScreen(id: Text, edit move: Size? = none) at "/games/{id}" in Shell {
     <header class="row">
       <hgroup>
         <h1 aria-live="polite">{headline(@game)}</h1>
-        <p>"{progress(@game)} · Set by {@game.tutor}"</p>
+        <p>
+          <span>"{progress(@game)} · Set by {@game.tutor}"</span>
+          " · "
+          <span>
+            if @game.has_hints { "Hints on" } else { "Hints off" }
+          </span>
+        </p>
       </hgroup>
       <GameButtons game={@game} is_tutor={@is_tutor} is_covered={edit @is_covered}/>
     </header>

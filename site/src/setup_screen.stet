@@ -23,7 +23,7 @@ view SetupScreen(edit polygons: Text = Preset.three_squares.polygons) at "/games
     :wrong(_) => true
   })
 
-  action start(first_id: Text, second_id: Text) {
+  action start(first_id: Text, second_id: Text, has_hints: Bool) {
     skip if running
 
     chosen = match @reading {
@@ -37,6 +37,7 @@ view SetupScreen(edit polygons: Text = Preset.three_squares.polygons) at "/games
       chosen,
       Assignment { student_id: first_id, target: first },
       Assignment { student_id: second_id, target: second },
+      has_hints,
     )
     router.push("/games/{id}")
   }
@@ -71,6 +72,12 @@ view SetupScreen(edit polygons: Text = Preset.three_squares.polygons) at "/games
     <div class="card stack second">
       <StudentField label="Student who moves second" name="second_id" students={@students}/>
       <TargetPicker target={edit @second_target} possible={@possible}/>
+    </div>
+    <div>
+      <label><input name="has_hints" type="checkbox" role="switch" checked/> "Hints"</label>
+      <small>
+        "Each student sees whether their own target is within reach, and is warned before they lose it."
+      </small>
     </div>
     <footer>
       <button class="primary">"Start the game"</button>
