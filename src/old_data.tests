@@ -9,6 +9,7 @@ import server/saved_state
 import server/scenarios { start }
 import server/verbs { Verbs }
 import ../share/board { board_from }
+import ../share/surface { Target }
 import ./account { signed_in }
 import ./classroom { Classroom }
 import ./main { play_on }
@@ -25,9 +26,15 @@ pub fn promote_unchecked(id: Str, role: Role) {
   expect signed_in("admin").post("/old/roles/{id}/{role.rank()}", "").status() == 204
 }
 
-// Saves what `square_game` would, on other labels, and returns its id.
-pub fn game_unchecked(room: Classroom, square: Str) -> Text {
-  body = json.encode(SetUp { square, first_id: room.ann_id, second_id: room.bo_id })
+// Saves a game whatever its labels, and with no word about hints. Returns its id.
+pub fn game_unchecked(
+  room: Classroom,
+  polygons: Str,
+  first: Target = :torus,
+  second: Target = :klein_bottle,
+) -> Text {
+  body =
+    json.encode(SetUp { polygons, first_id: room.ann_id, second_id: room.bo_id, first, second })
   expect room.tess.post("/old/games/1", body).status() == 204
   "1"
 }
@@ -63,7 +70,13 @@ fn save_role(staff: http.Staff<Text>, id: Text, rank: Int) {
   })
 }
 
-data SetUp is Json { square: Text, first_id: Text, second_id: Text }
+data SetUp is Json {
+  polygons: Text,
+  first_id: Text,
+  second_id: Text,
+  first: Target,
+  second: Target,
+}
 
 fn save_game(staff: http.Staff<Text>, id: Text, set_up: SetUp) {
   database.change(staff, (db, tx) => {
@@ -71,10 +84,10 @@ fn save_game(staff: http.Staff<Text>, id: Text, set_up: SetUp) {
       tutor_id: tx.user_id,
       first_id: set_up.first_id,
       second_id: set_up.second_id,
-      board: board_from(set_up.square),
+      board: board_from(set_up.polygons),
       changed_at: tx.now,
     })
 
-    db.targets.insert(id, Private(id, Targets { first: :torus, second: :klein_bottle }))
+    db.targets.insert(id, Private(id, Targets { first: set_up.first, second: set_up.second }))
   })
 }

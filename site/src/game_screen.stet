@@ -2,7 +2,7 @@
 import icons { Icon }
 import widgets/dialog
 import widgets/shortcuts { Command }
-import ../../share/game_view { GameView, Player }
+import ../../share/game_view { GameView }
 import ../../src/account
 import ../../src/games
 import ../../src/moves
@@ -12,6 +12,7 @@ import ./layout { Shell }
 import ./polygon_text
 import ./replay { MoveList, ReplayBar }
 import ./scoreboard { Scoreboard, headline, pairing, progress }
+import ./secrets
 import ./story
 import ./workbench { Workbench }
 
@@ -28,14 +29,14 @@ view GameScreen(id: Text, edit move: Size? = none) at "/games/{id}" in Shell {
   live is_tutor = await Server.account.is_tutor()
   live made = @game.board.gluings.size
   live position = min(@move else @made, @made)
-  live steps = story.steps(@game.board)
+  live board = @game.board.after(@position)
   var listener = shortcuts.Listener()
 
   // A tutor's screen may be on the projector, so it starts with the targets covered.
   var is_covered = not @game.players.any(player => player.is_me)
-  live players = @game.players.map(player => {
-    if @is_covered and not @game.is_over() { Player { ..player, secret: none } } else { player }
-  })
+  live players = secrets.players_at(@game, @board, @is_covered)
+  live tracked = List.filled_by(2, seat => secrets.tracked_target(@game, seat, @is_covered))
+  live steps = story.steps(@game.board, @tracked)
 
   fn go_to(wanted: Int) {
     @move = if wanted < @made { max(wanted, 0) } else { none }
@@ -59,11 +60,12 @@ view GameScreen(id: Text, edit move: Size? = none) at "/games/{id}" in Shell {
       </hgroup>
       <GameButtons game={@game} is_tutor={@is_tutor} is_covered={edit @is_covered}/>
     </header>
-    <Scoreboard players={@players} status={@game.status}/>
+    <Scoreboard players={@players} status={@game.status} board={@board} tracked={@tracked}/>
     <Workbench
-      board={@game.board.after(@position)}
+      board={@board}
       may_move={@game.is_my_turn() and @position == @made}
       players={@players}
+      movers_target={@tracked[@made % 2]}
       on.glue={await Server.moves.glue(id, @made, value)}
     >
       if @position < @made and not @game.is_over() {

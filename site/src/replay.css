@@ -9,6 +9,8 @@
 .move:hover, .move[aria-current] { background: var(--muted) }
 .words { display: grid; flex: 1 0 50%; line-height: 1.3; overflow-wrap: anywhere }
 .words small { color: var(--muted-foreground) }
+.marks { display: flex; flex-wrap: wrap; align-items: center; gap: 0.2rem 0.4rem; padding-inline: 2.9rem 0.6rem; overflow-wrap: anywhere }
+.marks .badge { white-space: normal }
 .seam {
   display: grid;
   flex: none;

@@ -71,9 +71,18 @@ pub view MoveList(steps: [Step], players: [Player], position: Size, on.go: Int) 
           </span>
           <PointBadges piece={step.piece} players={players}/>
         </button>
+        <div class="marks">
+          for seat in step.lost {
+            <span class="badge warning">"Loses {whose(players[seat])} target"</span>
+          }
+        </div>
       </li>
     }
   </ol>
+}
+
+fn whose(player: Player) -> Text {
+  if player.is_me { "your" } else { "{player.name}'s" }
 }
 
 fn mover(step: Step, players: [Player]) -> Text { players[(step.number - 1) % 2].name }

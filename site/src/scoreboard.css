@@ -17,11 +17,13 @@
 .aim { flex: none; text-align: end }
 small { color: var(--muted-foreground) }
 .points { color: inherit; font-size: 0.95rem }
+.reach { justify-self: end; font-size: 0.85rem }
 .target { font: 600 1.15rem var(--font-math) }
 
 @media (max-width: 48rem) {
   .player { --sketch-width: 2.5rem; flex-direction: column; align-items: start; padding: 0.6rem }
   .aim { flex-direction: row-reverse; gap: 0.3rem; text-align: start }
+  .reach { justify-self: start }
   .aim small { font-size: 0.72rem }
   .target { font-size: 0.95rem }
 }

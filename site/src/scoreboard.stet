@@ -1,7 +1,10 @@
 // The two students, with their targets and points if those are known.
 import avatar { Avatar }
+import ../../share/board { Board }
 import ../../share/game_view { GameView, Player }
+import ../../share/reach
 import ../../share/scoring { Status }
+import ../../share/surface { Target }
 import ./diagram { describe }
 import ./sketches { SecretSketch, SurfaceSketch }
 
@@ -22,7 +25,8 @@ pub fn progress(game: GameView) -> Text {
   "{game.board.gluings.size} of {(game.board.edge_count() / 2).with_noun("move", "moves")} made"
 }
 
-pub view Scoreboard(players: [Player], status: Status) {
+// `tracked` has, by seat, the targets whose reach on this board is to be shown.
+pub view Scoreboard(players: [Player], status: Status, board: Board, tracked: [Target?]) {
   <div class="scoreboard">
     for seat, player in players key seat {
       is_moving = status is :to_move(mover) and mover == seat
@@ -48,6 +52,9 @@ pub view Scoreboard(players: [Player], status: Status) {
             surface = secret.target.surface()
             <div>
               <strong class="target">{surface.name()}</strong><small>{describe(surface)}</small>
+              if tracked[seat] is some(target) and not board.is_complete() {
+                <Reach board={board} target={target}/>
+              }
             </div>
             <SurfaceSketch surface={surface}/>
           } else {
@@ -60,4 +67,12 @@ pub view Scoreboard(players: [Player], status: Status) {
       </div>
     }
   </div>
+}
+
+view Reach(board: Board, target: Target) {
+  if reach.is_within_reach(board, target) {
+    <span class="reach status success">"Within reach"</span>
+  } else {
+    <span class="reach status danger">"Out of reach"</span>
+  }
 }

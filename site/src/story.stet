@@ -1,17 +1,31 @@
 // Tells what each of a board's moves did.
 import ../../share/board { Board }
 import ../../share/groups
+import ../../share/reach
+import ../../share/scoring { Seat }
+import ../../share/surface { Target }
 import ../../share/topology { Piece, Topology, piece_with_edge }
 import ./diagram { labels_of, polygon_names }
 
-// `piece` is the one that has the new seam, as it was just after the move.
-pub data Step { key number: Size, gluing: Text, piece: Piece, effects: List<Text> }
-
-pub fn steps(board: Board) -> List<Step> {
-  List.filled_by(board.gluings.size, made => step(board.after(made), board.after(made + 1)))
+// `piece` is the one that has the new seam, as it was just after the move. `lost` has the seats
+// whose targets the move lost.
+pub data Step {
+  key number: Size,
+  gluing: Text,
+  piece: Piece,
+  effects: List<Text>,
+  lost: List<Seat>,
 }
 
-fn step(before: Board, after: Board) -> Step {
+// `tracked` has, by seat, the targets whose loss is to be told.
+pub fn steps(board: Board, tracked: [Target?] = []) -> List<Step> {
+  List.filled_by(
+    board.gluings.size,
+    made => step(board.after(made), board.after(made + 1), tracked),
+  )
+}
+
+fn step(before: Board, after: Board, tracked: [Target?]) -> Step {
   (gluing, labels) = (after.gluings[before.gluings.size], labels_of(after))
   (one, other) = (piece_with_edge(before, gluing.first), piece_with_edge(before, gluing.second))
   piece = piece_with_edge(after, gluing.first)
@@ -27,11 +41,18 @@ fn step(before: Board, after: Board) -> Step {
   }
 
   if piece.free_edges == 0 { effects.push("Closes the piece.") }
+
+  var lost = List<Seat>()
+  for seat, known in tracked {
+    if known is some(target) and reach.loses(before, after, target) { lost.push(seat) }
+  }
+
   Step {
     number: after.gluings.size,
     gluing: "{labels[gluing.first]} to {labels[gluing.second]}, {gluing.twist.name}",
     piece,
     effects,
+    lost,
   }
 }
 

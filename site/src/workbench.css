@@ -16,6 +16,7 @@
   outline: none;
 }
 .controls p { flex: 1; max-width: none; text-align: center }
+.controls .loss { flex-basis: 100%; font-weight: 600 }
 .twist {
   --sketch-width: 3.2rem;
   display: flex;

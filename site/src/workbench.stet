@@ -1,18 +1,21 @@
 // A board, the controls for making a move on it, and its pieces. A game and practice both use this.
 import ../../share/board { Board, Gluing, Twist }
 import ../../share/game_view { Player }
+import ../../share/reach
+import ../../share/surface { Target }
 import ../../share/topology
 import ./board_view { BoardView }
 import ./diagram { labels_of }
 import ./piece_list { PieceList }
 import ./sketches { PieceSketch }
 
-// Once two edges are picked, the board and the pieces show what gluing them would do. `children`
-// goes under the board.
+// Once two edges are picked, the board and the pieces show what gluing them would do, with a
+// warning if it would lose `movers_target`. `children` goes under the board.
 pub view Workbench(
   board: Board,
   may_move: Bool,
   players: [Player] = [],
+  movers_target: Target? = none,
   on.glue: Gluing,
   children: view(),
 ) {
@@ -70,6 +73,11 @@ pub view Workbench(
               "Glue {labels[gluing.first]} to {labels[gluing.second]}"
             </button>
             <button class="ghost" on.click={clear()}>"Clear"</button>
+            if movers_target is some(target) and reach.loses(board, @shown, target) {
+              <p class="loss danger" role="alert">
+                "This gluing would put your target out of reach."
+              </p>
+            }
           } else if @picked is [first] {
             <p role="status">"Now pick the edge to glue to {labels_of(board)[first]}."</p>
           } else {

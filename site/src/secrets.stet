@@ -1,0 +1,27 @@
+// How much of a game's secrets its screen shows. Points, reach and forecasts are all worked out on
+// the page from the targets that it was sent, and until the end a player is sent only their own.
+import ../../share/board { Board }
+import ../../share/game_view { GameView, Player, Secret }
+import ../../share/scoring { Seat }
+import ../../share/surface { Target }
+import ../../share/topology { Topology }
+
+fn shown_target(game: GameView, seat: Seat, is_covered: Bool) -> Target? {
+  if is_covered and not game.is_over() { none } else { game.players[seat].secret?.target }
+}
+
+// The players, with the points that they had when the board was as it is here.
+pub fn players_at(game: GameView, board: Board, is_covered: Bool) -> List<Player> {
+  pieces = Topology(board).pieces
+  List.filled_by(2, seat => Player {
+    ..game.players[seat],
+    secret: shown_target(game, seat, is_covered)
+      .map(target => Secret { target, points: scoring.points(pieces, target) }),
+  })
+}
+
+// The target in this seat, if the screen may say whether it's within reach.
+pub fn tracked_target(game: GameView, seat: Seat, is_covered: Bool) -> Target? {
+  is_playing = not game.is_over() and game.players.any(player => player.is_me)
+  if is_playing and not game.has_hints { none } else { shown_target(game, seat, is_covered) }
+}
