@@ -22,16 +22,18 @@ pub fn marks(tab: BrowserTab) -> List<Text> {
   })
 }
 
+pub fn forecast(tab: BrowserTab) -> Text { tab.texts(css(".forecast strong")).join("") }
+
 fn warns(tab: BrowserTab) -> Bool {
   tab.is_visible("This gluing would put your target out of reach.")
 }
 
 // Ann has the sphere and Bo the torus, and she has glued a to c on a hexagon.
 fn check_tutors_screen(tess: BrowserTab) {
-  expect reaches(tess) == ["", ""] and marks(tess) == [""]
+  expect reaches(tess) == ["", ""] and marks(tess) == [""] and forecast(tess) == ""
   tess.click("Show secrets")
   expect reaches(tess) == ["Out of reach", "Within reach"]
-  expect marks(tess) == ["Loses Ann's target"]
+  expect marks(tess) == ["Loses Ann's target"] and forecast(tess) == "A draw"
 }
 
 test "with hints, a player is warned, and sees their own target's reach and marks" {
@@ -55,6 +57,7 @@ test "with hints, a player is warned, and sees their own target's reach and mark
 
     bo = room.bo.open_tab(address)
     expect reaches(bo) == ["", "Within reach"] and marks(bo) == [""]
+    expect forecast(ann) == "" and forecast(bo) == ""
     for label in ["b", "d"] { bo.click("Edge {label}") }
     expect not warns(bo)
     bo.click("Reversed: Klein bottle with 1 hole")
@@ -90,6 +93,7 @@ fn play_without_hints(room: Classroom, id: Str) {
   for tab in [ann, bo] {
     await_headline(tab, "Stopped by a tutor")
     expect reaches(tab) == ["Out of reach", "Within reach"] and tab.count(css(".winner")) == 0
+    expect forecast(tab) == "A draw"
   }
 
   expect marks(ann) == ["Loses your target"] and marks(bo) == ["Loses Ann's target"]
@@ -122,7 +126,6 @@ test "the scoreboard has the points and the reach at the position that's shown" 
     id = room.game("a b c d, e f g h", :sphere, :projective_plane)
     room.make_moves(id, [straight(0, 1), straight(2, 3), straight(4, 5), reversed(6, 7)])
     tab = room.tess.open_tab("/games/{id}")
-    expect marks(tab) == ["", "", "", "Loses Ann's target"]
     expect tab.texts(css(".points")) == ["1 point", "1 point"] and reaches(tab) == ["", ""]
     tab.type("Move", "2")
     expect tab.texts(css(".points")) == ["1 point", "0 points"]

@@ -3,6 +3,7 @@ import icons { Icon }
 import widgets/dialog
 import widgets/shortcuts { Command }
 import ../../share/game_view { GameView }
+import ../../share/review { Review }
 import ../../src/account
 import ../../src/games
 import ../../src/moves
@@ -10,7 +11,7 @@ import ../../src/notes
 import ./discussion { Discussion }
 import ./layout { Shell }
 import ./polygon_text
-import ./replay { MoveList, ReplayBar }
+import ./replay { ForecastLine, MoveList, ReplayBar }
 import ./scoreboard { Scoreboard, headline, pairing, progress }
 import ./secrets
 import ./story
@@ -37,6 +38,8 @@ view GameScreen(id: Text, edit move: Size? = none) at "/games/{id}" in Shell {
   live players = secrets.players_at(@game, @board, @is_covered)
   live tracked = List.filled_by(2, seat => secrets.tracked_target(@game, seat, @is_covered))
   live steps = story.steps(@game.board, @tracked)
+  live reviewed =
+    secrets.reviewed_targets(@game, @is_covered).map(both => Review(@game.board, both))
 
   fn go_to(wanted: Int) {
     @move = if wanted < @made { max(wanted, 0) } else { none }
@@ -77,7 +80,19 @@ view GameScreen(id: Text, edit move: Size? = none) at "/games/{id}" in Shell {
       }
       if @made > 0 {
         <ReplayBar steps={@steps} players={@players} position={@position} on.go={go_to(value)}/>
-        <MoveList steps={@steps} players={@players} position={@position} on.go={go_to(value)}/>
+      }
+      if @reviewed is some(found) {
+        <ForecastLine forecast={found.forecasts[@position]} players={@players}/>
+      }
+      if @made > 0 {
+        <MoveList
+          steps={@steps}
+          board={@game.board}
+          reviewed={@reviewed}
+          players={@players}
+          position={@position}
+          on.go={go_to(value)}
+        />
       }
       if @game.is_over() {
         <Discussion game_id={id} written={@written} position={@position} on.go={go_to(value)}/>

@@ -2,6 +2,7 @@
 .bar { display: flex; align-items: center; gap: 0.25rem }
 .bar input { flex: 1; min-width: 0; max-width: none }
 .story { max-width: none; min-height: 2lh; margin: 0.25rem 0 0; text-align: center; overflow-wrap: anywhere }
+.forecast { max-width: none; margin: 0; text-align: center; overflow-wrap: anywhere }
 
 .moves { display: grid; grid-template-columns: repeat(auto-fill, minmax(min(20rem, 100%), 1fr)); gap: 0 0.5rem; margin: 0; padding: 0; list-style: none }
 .moves li { margin: 0 }
@@ -11,6 +12,7 @@
 .words small { color: var(--muted-foreground) }
 .marks { display: flex; flex-wrap: wrap; align-items: center; gap: 0.2rem 0.4rem; padding-inline: 2.9rem 0.6rem; overflow-wrap: anywhere }
 .marks .badge { white-space: normal }
+.better { font-size: 0.85rem }
 .seam {
   display: grid;
   flex: none;

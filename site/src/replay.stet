@@ -1,6 +1,9 @@
 // Stepping back and forth through a game's moves. A position is how many of them have been made.
 import icons { Icon }
+import ../../share/board { Board }
+import ../../share/forecasts { Forecast }
 import ../../share/game_view { Player }
+import ../../share/review { Review }
 import ./diagram { move_hue }
 import ./layout { IconButton }
 import ./piece_list { PointBadges }
@@ -55,7 +58,28 @@ pub view ReplayBar(steps: [Step], players: [Player], position: Size, on.go: Int)
   </div>
 }
 
-pub view MoveList(steps: [Step], players: [Player], position: Size, on.go: Int) {
+pub view ForecastLine(forecast: Forecast?, players: [Player]) {
+  <p class="forecast">
+    "Forecast: "
+    <strong>
+      match forecast {
+        some(:win(seat)) if players[seat].is_me => "You win"
+        some(:win(seat)) => "{players[seat].name} wins"
+        some(:draw) => "A draw"
+        none => "Too early to tell"
+      }
+    </strong>
+  </p>
+}
+
+pub view MoveList(
+  steps: [Step],
+  board: Board,
+  reviewed: Review?,
+  players: [Player],
+  position: Size,
+  on.go: Int,
+) {
   <ol class="moves">
     for step in steps {
       <li>
@@ -74,6 +98,10 @@ pub view MoveList(steps: [Step], players: [Player], position: Size, on.go: Int) 
         <div class="marks">
           for seat in step.lost {
             <span class="badge warning">"Loses {whose(players[seat])} target"</span>
+          }
+          if reviewed is some(found) and found.better_moves[step.number - 1] is some(better) {
+            <span class="badge danger">"Mistake"</span>
+            <span class="better">"Better: {story.in_words(board, better)}"</span>
           }
         </div>
       </li>

@@ -25,3 +25,8 @@ pub fn tracked_target(game: GameView, seat: Seat, is_covered: Bool) -> Target? {
   is_playing = not game.is_over() and game.players.any(player => player.is_me)
   if is_playing and not game.has_hints { none } else { shown_target(game, seat, is_covered) }
 }
+
+// Both targets, if the screen may show forecasts and mistakes.
+pub fn reviewed_targets(game: GameView, is_covered: Bool) -> [Target; 2]? {
+  [try shown_target(game, 0, is_covered), try shown_target(game, 1, is_covered)]
+}

@@ -1,5 +1,5 @@
 // Tells what each of a board's moves did.
-import ../../share/board { Board }
+import ../../share/board { Board, Gluing }
 import ../../share/groups
 import ../../share/reach
 import ../../share/scoring { Seat }
@@ -26,7 +26,7 @@ pub fn steps(board: Board, tracked: [Target?] = []) -> List<Step> {
 }
 
 fn step(before: Board, after: Board, tracked: [Target?]) -> Step {
-  (gluing, labels) = (after.gluings[before.gluings.size], labels_of(after))
+  gluing = after.gluings[before.gluings.size]
   (one, other) = (piece_with_edge(before, gluing.first), piece_with_edge(before, gluing.second))
   piece = piece_with_edge(after, gluing.first)
 
@@ -47,13 +47,12 @@ fn step(before: Board, after: Board, tracked: [Target?]) -> Step {
     if known is some(target) and reach.loses(before, after, target) { lost.push(seat) }
   }
 
-  Step {
-    number: after.gluings.size,
-    gluing: "{labels[gluing.first]} to {labels[gluing.second]}, {gluing.twist.name}",
-    piece,
-    effects,
-    lost,
-  }
+  Step { number: after.gluings.size, gluing: in_words(after, gluing), piece, effects, lost }
+}
+
+pub fn in_words(board: Board, gluing: Gluing) -> Text {
+  labels = labels_of(board)
+  "{labels[gluing.first]} to {labels[gluing.second]}, {gluing.twist.name}"
 }
 
 // The corners go by the numbers that they had before the move.
