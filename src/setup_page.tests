@@ -4,6 +4,7 @@ import ../share/board { polygons_from }
 import ./classroom { Classroom }
 import ./games { secrets }
 import ./main { play }
+import ./reach_page { forecast }
 
 with scenarios, test_tabs
 
@@ -49,6 +50,42 @@ test "hints are on unless the tutor turns them off, and both students see which"
     for student in [copy room.ann, copy room.bo] {
       expect student.open_tab(tab.address())
         .is_visible(if has_hints { "Hints on" } else { "Hints off" })
+    }
+  })
+}
+
+test "the form gives the opening forecast, and an unfair game can still be started" {
+  play(() => {
+    tab = Classroom().tess.open_tab("/games/new")
+    (preset, stronger, weaker) =
+      each(("Four triangles", "Projective plane", "Klein bottle"), ("Mixed bag", "Sphere", "Torus"))
+    tab.click(preset)
+    choose_targets(tab, weaker, stronger)
+    expect forecast(tab) == "A draw"
+    choose_targets(tab, stronger, weaker)
+    expect forecast(tab) == "The first student wins"
+    choose_students(tab, "Ann", "Bo")
+    tab.click("Start the game")
+    expect tab.is_visible("Ann to move")
+  })
+}
+
+test "there's no forecast until the polygons and both targets are allowed" {
+  play(() => {
+    tab = Classroom().tess
+      .open_tab("/games/new?polygons=a+b+c+d+e+f+g+h,i+j+k+l+m+n+o+p,q+r+s+t+u+v+w+x")
+    expect forecast(tab) == ""
+    choose_targets(tab, "Torus", "Torus")
+    expect forecast(tab) == ""
+    choose_targets(tab, "Torus", "Double torus")
+    expect forecast(tab) == "Too early to tell"
+    tab.click("Square")
+    expect forecast(tab) == ""
+    choose_targets(tab, "Sphere", "Projective plane")
+    expect forecast(tab) == "A draw"
+    for line in ["a b c", "a b"] {
+      tab.type("Labels of polygon 1", line)
+      expect forecast(tab) == ""
     }
   })
 }

@@ -4,6 +4,7 @@ import router
 import text_search
 import widgets/combobox { Option }
 import ../../share/board { Board }
+import ../../share/forecasts { Forecast, Forecaster }
 import ../../share/setting_out
 import ../../share/surface { Target }
 import ../../src/setup { Assignment, Student }
@@ -81,9 +82,35 @@ view SetupScreen(edit polygons: Text = Preset.three_squares.polygons) at "/games
     </div>
     <footer>
       <button class="primary">"Start the game"</button>
+      if (@reading, @first_target, @second_target) is (:ready(chosen), some(first), some(second))
+          and first != second
+          and @possible.has(first)
+          and @possible.has(second)
+          and setting_out.keeps_targets_secret(chosen) {
+        <OpeningForecast board={Board(chosen)} targets={[first, second]}/>
+      }
       <small>"A one-sided piece stays that way, so two-sided targets are easier to block."</small>
     </footer>
   </form>
+}
+
+view OpeningForecast(board: Board, targets: [Target; 2]) {
+  <p class="forecast" role="status">
+    "Forecast: "
+    <strong>
+      match forecast_of(board, targets) {
+        some(:win(0)) => "The first student wins"
+        some(:win(_)) => "The second student wins"
+        some(:draw) => "A draw"
+        none => "Too early to tell"
+      }
+    </strong>
+  </p>
+}
+
+fn forecast_of(board: Board, targets: [Target; 2]) -> Forecast? {
+  var forecaster = Forecaster(targets)
+  forecaster.forecast(board)
 }
 
 view StudentField(label: Str, name: HtmlName, students: [Student]) {
