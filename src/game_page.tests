@@ -101,7 +101,7 @@ test "a game's polygons can be taken to practice, or set again, whatever their l
   play(() => {
     room = Classroom()
     tab = room.tess.open_tab("/games/{room.game("α & a+b, # %20 <b>")}")
-    tab.click(each("Practice on these", "Set these again"))
+    tab.click(each("Practice from here", "Set these again"))
     expect tab.address().contains("?polygons=")
     expect tab.texts(css(".word")) == ["α & a+b", "# %20 <b>"]
   })

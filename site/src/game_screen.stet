@@ -2,6 +2,7 @@
 import icons { Icon }
 import widgets/dialog
 import widgets/shortcuts { Command }
+import ../../share/board { Board }
 import ../../share/game_view { GameView }
 import ../../share/review { Review }
 import ../../src/account
@@ -11,6 +12,7 @@ import ../../src/notes
 import ./discussion { Discussion }
 import ./layout { Shell }
 import ./polygon_text
+import ./practice_link
 import ./replay { ForecastLine, MoveList, ReplayBar }
 import ./scoreboard { Scoreboard, headline, pairing, progress }
 import ./secrets
@@ -61,7 +63,7 @@ view GameScreen(id: Text, edit move: Size? = none) at "/games/{id}" in Shell {
           </span>
         </p>
       </hgroup>
-      <GameButtons game={@game} is_tutor={@is_tutor} is_covered={edit @is_covered}/>
+      <GameButtons game={@game} shown={@board} is_tutor={@is_tutor} is_covered={edit @is_covered}/>
     </header>
     <Scoreboard players={@players} status={@game.status} board={@board} tracked={@tracked}/>
     <Workbench
@@ -101,7 +103,7 @@ view GameScreen(id: Text, edit move: Size? = none) at "/games/{id}" in Shell {
   </div>
 }
 
-view GameButtons(game: GameView, is_tutor: Bool, edit is_covered: Bool) {
+view GameButtons(game: GameView, shown: Board, is_tutor: Bool, edit is_covered: Bool) {
   live polygons = polygon_text.for_address(game.board.polygons)
 
   fn stop() {
@@ -124,8 +126,8 @@ view GameButtons(game: GameView, is_tutor: Bool, edit is_covered: Bool) {
         }
       </button>
     }
-    <a class="button ghost" href="/practice?polygons={@polygons}">
-      <Icon name={icons.shapes}/>"Practice on these"
+    <a class="button ghost" href={practice_link.address_of(shown)}>
+      <Icon name={icons.shapes}/>"Practice from here"
     </a>
     if is_tutor {
       <a class="button ghost" href="/games/new?polygons={@polygons}">

@@ -5,14 +5,14 @@ import ../../share/board { max_polygons, max_sides, min_sides }
 import ./layout { IconButton }
 import ./polygon_text { Preset, join_lines, lines_in, spare_labels, words_in }
 
-pub view PresetButtons(edit polygons: Text) {
+pub view PresetButtons(polygons: Str, on.change: Text) {
   <div class="row presets" role="group" aria-label="Ready-made polygons">
     for preset in Preset.all {
       <button
         type="button"
         class="small"
-        aria-pressed={@polygons == preset.polygons}
-        on.click={@polygons = preset.polygons}
+        aria-pressed={polygons == preset.polygons}
+        on.click={on.change(preset.polygons)}
       >
         {preset.title}
       </button>
@@ -20,11 +20,11 @@ pub view PresetButtons(edit polygons: Text) {
   </div>
 }
 
-pub view PolygonEditor(edit polygons: Text) {
-  live lines = lines_in(@polygons)
+pub view PolygonEditor(polygons: Str, on.change: Text) {
+  live lines = lines_in(polygons)
 
   fn set_line(i: Size, line: Str) {
-    @polygons = join_lines(@lines[..i] + [Text(line)] + @lines[i + 1..])
+    on.change(join_lines(@lines[..i] + [Text(line)] + @lines[i + 1..]))
   }
 
   fn add_edge(i: Size) {
@@ -66,7 +66,7 @@ pub view PolygonEditor(edit polygons: Text) {
         <IconButton
           label="Remove polygon {number}"
           disabled={@lines.size == 1}
-          on.click={@polygons = join_lines(@lines[..i] + @lines[i + 1..])}
+          on.click={on.change(join_lines(@lines[..i] + @lines[i + 1..]))}
         >
           <Icon name={icons.trash}/>
         </IconButton>
@@ -76,7 +76,7 @@ pub view PolygonEditor(edit polygons: Text) {
       <button
         type="button"
         disabled={@lines.size >= max_polygons}
-        on.click={@polygons = join_lines(@lines + [spare_labels(@lines, 4).join(" ")])}
+        on.click={on.change(join_lines(@lines + [spare_labels(@lines, 4).join(" ")]))}
       >
         "Add a polygon"
       </button>

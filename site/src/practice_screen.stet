@@ -1,32 +1,53 @@
 // A board to try gluings on alone. The server saves none of it.
 import icons { Icon }
-import ../../share/board { Board, Polygon }
+import ../../share/board { Board }
 import ./layout { Shell }
 import ./polygon_editor { PolygonEditor, PresetButtons }
 import ./polygon_text { lines_in, read_lines }
+import ./practice_link
 import ./workbench { Workbench }
 
-view PracticeScreen(edit polygons: Text = "a b c d") at "/practice" in Shell {
+// `gluings` are those that a link opened the board with, and don't follow what's done to it.
+view PracticeScreen(
+  edit polygons: Text = "a b c d",
+  edit gluings: Text = "",
+) at "/practice" in Shell {
+  fn set_out(typed: Str) {
+    if read_lines(lines_in(typed)) != read_lines(lines_in(@polygons)) { @gluings = "" }
+    @polygons = typed
+  }
+
   <title>"Practice"</title>
   <header>
     <hgroup>
       <h1>"Practice"</h1>
       <p>"Try any gluing, and take it back. Nobody else sees this board."</p>
     </hgroup>
-    <PresetButtons polygons={edit @polygons}/>
+    <PresetButtons polygons={@polygons} on.change={set_out(value)}/>
   </header>
   <details>
     <summary>"Set out your own polygons"</summary>
-    <PolygonEditor polygons={edit @polygons}/>
+    <PolygonEditor polygons={@polygons} on.change={set_out(value)}/>
   </details>
   match read_lines(lines_in(@polygons)) {
-    :ready(chosen) => <PracticeBoard polygons={chosen} key={polygon_text.for_address(chosen)}/>
+    :ready(chosen) => {
+      opened = practice_link.read_gluings(chosen, @gluings)
+      if opened is none {
+        <p class="alert warning" role="alert">
+          "This link's gluings are impossible, so here are the bare polygons."
+        </p>
+      }
+      <PracticeBoard
+        opened={opened else Board(chosen)}
+        key={(polygon_text.for_address(chosen), @gluings)}
+      />
+    }
     :wrong(problem) => <p class="empty" role="status">{problem}</p>
   }
 }
 
-view PracticeBoard(polygons: List<Polygon>) {
-  var board = Board(polygons)
+view PracticeBoard(opened: Board) {
+  var board = opened
 
   <Workbench
     board={@board}

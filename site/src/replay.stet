@@ -7,6 +7,7 @@ import ../../share/review { Review }
 import ./diagram { move_hue }
 import ./layout { IconButton }
 import ./piece_list { PointBadges }
+import ./practice_link
 import ./story { Step }
 
 pub view ReplayBar(steps: [Step], players: [Player], position: Size, on.go: Int) {
@@ -102,6 +103,9 @@ pub view MoveList(
           if reviewed is some(found) and found.better_moves[step.number - 1] is some(better) {
             <span class="badge danger">"Mistake"</span>
             <span class="better">"Better: {story.in_words(board, better)}"</span>
+            instead =
+              board.after(step.number - 1).glued(better) else panic("a better move is legal")
+            <a class="better" href={practice_link.address_of(instead)}>"Try it"</a>
           }
         </div>
       </li>

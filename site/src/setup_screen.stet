@@ -59,8 +59,8 @@ view SetupScreen(edit polygons: Text = Preset.three_squares.polygons) at "/games
   <form class="setup" data-never-store="" on.submit={start(form)}>
     <div class="stack">
       <h2>"Polygons"</h2>
-      <PresetButtons polygons={edit @polygons}/>
-      <PolygonEditor polygons={edit @polygons}/>
+      <PresetButtons polygons={@polygons} on.change={@polygons = value}/>
+      <PolygonEditor polygons={@polygons} on.change={@polygons = value}/>
     </div>
     match @reading {
       :ready(chosen) => <div class="preview"><BoardView board={Board(chosen)}/></div>
