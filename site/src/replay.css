@@ -11,6 +11,7 @@
 .words { display: grid; flex: 1 0 50%; line-height: 1.3; overflow-wrap: anywhere }
 .words small { color: var(--muted-foreground) }
 .marks { display: flex; flex-wrap: wrap; align-items: center; gap: 0.2rem 0.4rem; padding-inline: 2.9rem 0.6rem; overflow-wrap: anywhere }
+.marks:has(*) { padding-block: 0.15rem 0.4rem }
 .marks .badge { white-space: normal }
 .better { font-size: 0.85rem }
 .seam {

@@ -14,7 +14,8 @@
 .who, .aim { display: flex; align-items: center; gap: 0.7rem }
 .who div, .aim div { display: grid; line-height: 1.35 }
 .who { margin: 0; overflow-wrap: anywhere }
-.aim { flex: none; text-align: end }
+/* There's always room for the reach, so the replay buttons stay put when it goes at the end. */
+.aim { flex: none; min-height: 3.8rem; text-align: end }
 small { color: var(--muted-foreground) }
 .points { color: inherit; font-size: 0.95rem }
 .reach { justify-self: end; font-size: 0.85rem }
