@@ -14,7 +14,11 @@ pub view BoardView(
   live drawn = diagrams(board)
   var pointed_corner: Int? = none
 
-  <div class="board" class.few-sides={board.sides().all(count => count <= 6)} data-polygons={@drawn.size}>
+  <div
+    class="board"
+    class.few-sides={board.sides().all(count => count <= 6)}
+    data-polygons={@drawn.size}
+  >
     for i, polygon in @drawn key i {
       count = polygon.edges.size
       <figure>

@@ -1,5 +1,6 @@
 // The rules of the game, and one way to make each target.
 import ../../share/board { Board, Gluing, Polygon, Twist }
+import ../../share/forecasts { max_free_on_large_board, max_small_board }
 import ../../share/surface { Target }
 import ./board_view { BoardView }
 import ./diagram { describe }
@@ -55,7 +56,72 @@ view GuideScreen() at "/guide" in Shell {
       for target in Target.all { <TargetCard target={target}/> }
     </div>
   </section>
+
+  <section>
+    <h2>"Reach"</h2>
+    <div class="examples">
+      <div class="stack">
+        <p>
+          "A target is within reach if some further gluings, by anyone, would close one more piece that is that target. They may have to join pieces first."
+        </p>
+        <p>"A move loses a target if it puts it out of reach without scoring it."</p>
+        <p>
+          "With hints on, you see your own target's reach as you play, and you're warned of a gluing that would lose it. You may still make that move."
+        </p>
+      </div>
+      <article class="stack">
+        <BoardView board={even_cylinder}/>
+        <p>
+          <strong>"The sphere is within reach."</strong>
+          " Each end of this cylinder has two edges, and can be zipped shut."
+        </p>
+      </article>
+      <article class="stack">
+        <BoardView board={odd_cylinder}/>
+        <p>
+          <strong>"The sphere is out of reach."</strong>
+          " Edge b is a whole end, so it has to meet the other end, as in a torus."
+        </p>
+      </article>
+    </div>
+  </section>
+
+  <section>
+    <h2>"Forecasts"</h2>
+    <div class="examples">
+      <div class="stack">
+        <p>
+          "A forecast is how the game would end if you both knew both targets and played your best, counting the points so far. You see them once the game is over."
+        </p>
+        <p>
+          "A mistake makes the forecast worse for whoever moved. Winning by less isn't one. Beside each is a better move, which you can try in Practice."
+        </p>
+        <p>
+          "On a board of over {max_small_board} edges, it's too early to tell until at most {max_free_on_large_board} are free."
+        </p>
+      </div>
+      <article class="stack">
+        <BoardView board={mistake}/>
+        <p>
+          <strong>"A mistake."</strong>
+          " Ann wants a torus, and glues a to c. Bo wants a Klein bottle, and now wins with b to d reversed."
+        </p>
+      </article>
+      <article class="stack">
+        <BoardView board={better_move}/>
+        <p>
+          <strong>"A better move."</strong>
+          " With a to b, Ann loses both targets, and keeps the forecast at a draw."
+        </p>
+      </article>
+    </div>
+  </section>
 }
+
+const even_cylinder = example(6, [(0, 3, :straight)])
+const odd_cylinder = example(6, [(0, 2, :straight)])
+const mistake = example(4, [(0, 2, :straight)])
+const better_move = example(4, [(0, 1, :straight)])
 
 view TargetCard(target: Target) {
   <article class="stack">
