@@ -1,6 +1,7 @@
 .setup { display: grid; grid-template-columns: repeat(2, minmax(0, 1fr)); align-items: start; gap: 1.25rem; max-width: none }
-.setup > footer, .setup > footer ~ :global(*) { grid-column: 1 / -1 }
+.hints, .setup > footer, .setup > footer ~ :global(*) { grid-column: 1 / -1 }
 .setup > footer { align-items: center; justify-content: start }
+.forecast { margin: 0 0.75rem }
 .preview :global(.board figure) { --polygon-width: min(11rem, 50%) }
 .card :global(input) { width: 100%; max-width: none }
 small { color: var(--muted-foreground) }

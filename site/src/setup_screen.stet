@@ -74,7 +74,7 @@ view SetupScreen(edit polygons: Text = Preset.three_squares.polygons) at "/games
       <StudentField label="Student who moves second" name="second_id" students={@students}/>
       <TargetPicker target={edit @second_target} possible={@possible}/>
     </div>
-    <div>
+    <div class="hints">
       <label><input name="has_hints" type="checkbox" role="switch" checked/> "Hints"</label>
       <small>
         "Each student sees whether their own target is within reach, and is warned before they lose it."
