@@ -56,17 +56,44 @@ test "at every position of eight edges, a target is within reach just when an en
   compare_with_endings(board_from(polygons), 0)
 }
 
-// If this holds at every position then the formula is exact, by induction on the free edges.
+// If this holds at a position and at all that can follow it, then the formula is exact there, by
+// induction on the free edges.
+fn check_one_step(open: [Shape]) {
+  next = shapes.sequels(open)
+  for target in Target.all {
+    expect can_reach(open, target)
+      == next.any(it => it.closed == target.surface() or can_reach(it.open, target))
+  }
+}
+
 test "in a game of any size, reach means that some gluing scores or keeps it" (seed: sim.Seed) {
   set_time_limit(2m)
   var rng = random.new(seed)
   board = random_board(edit rng)
-  for made in 0..=board.gluings.size {
-    open = open_shapes(board.after(made))
-    next = shapes.sequels(open)
-    for target in Target.all {
-      expect can_reach(open, target)
-        == next.any(it => it.closed == target.surface() or can_reach(it.open, target))
-    }
+  for made in 0..=board.gluings.size { check_one_step(open_shapes(board.after(made))) }
+}
+
+fn check_from(open: [Shape], edit seen: Set<List<Shape>>) {
+  if seen.has(open) { return }
+  seen.add(open)
+  check_one_step(open)
+  for sequel in shapes.sequels(open) { check_from(sequel.open, edit seen) }
+}
+
+// Checks the board that has these polygons, and each that adds some no larger than the last.
+fn check_boards(sides: [Int], spare_edges: Int, edit seen: Set<List<Shape>>) {
+  if not sides.is_empty() and sides.sum() % 2 == 0 {
+    check_from(open_shapes(board_from(sides.map(count => "x ".repeat(count)).join(","))), edit seen)
   }
+
+  if sides.size == 6 { return }
+  for count in 2..=min(sides.last() else 10, spare_edges) {
+    check_boards(sides + [count], spare_edges - count, edit seen)
+  }
+}
+
+test "that holds at every position of every board of up to 14 edges" {
+  set_time_limit(2m)
+  var seen = Set<List<Shape>>()
+  check_boards([], 14, edit seen)
 }
