@@ -8,7 +8,7 @@ import ../../share/review { Review }
 import ../../src/account
 import ../../src/games
 import ../../src/moves
-import ../../src/notes
+import ../../src/notes { NoteView }
 import ./discussion { Discussion }
 import ./layout { Shell }
 import ./polygon_text
@@ -30,54 +30,60 @@ view GameScreen(id: Text, edit move: Size? = none) at "/games/{id}" in Shell {
   live game = await Server.games.one(id)
   live written = await Server.notes.list(id)
   live is_tutor = await Server.account.is_tutor()
-  live made = @game.board.gluings.size
+
+  <OpenGame game={@game} written={@written} is_tutor={@is_tutor} move={edit @move} key={id}/>
+}
+
+// A screen works out all its live values again when its address changes, as it does at each step
+// through a game. That's too often for a review, so this is a view of its own.
+view OpenGame(game: GameView, written: [NoteView], is_tutor: Bool, edit move: Size?) {
+  live made = game.board.gluings.size
   live position = min(@move else @made, @made)
-  live board = @game.board.after(@position)
+  live board = game.board.after(@position)
   var listener = shortcuts.Listener()
 
   // A tutor's screen may be on the projector, so it starts with the targets covered.
-  var is_covered = not @game.players.any(player => player.is_me)
-  live players = secrets.players_at(@game, @board, @is_covered)
-  live tracked = List.filled_by(2, seat => secrets.tracked_target(@game, seat, @is_covered))
-  live steps = story.steps(@game.board, @tracked)
-  live reviewed =
-    secrets.reviewed_targets(@game, @is_covered).map(both => Review(@game.board, both))
+  var is_covered = not game.players.any(player => player.is_me)
+  live players = secrets.players_at(game, @board, @is_covered)
+  live tracked = List.filled_by(2, seat => secrets.tracked_target(game, seat, @is_covered))
+  live steps = story.steps(game.board, @tracked)
+  live reviewed = secrets.reviewed_targets(game, @is_covered).map(both => Review(game.board, both))
 
   fn go_to(wanted: Int) {
     @move = if wanted < @made { max(wanted, 0) } else { none }
   }
 
-  <title>"{headline(@game)} · {pairing(@game)}"</title>
+  <title>"{headline(game)} · {pairing(game)}"</title>
   <div
     class="stack"
     on.keydown={if @listener.press(event, replay_keys) is some(by) { go_to(@position + by) }}
   >
     <header class="row">
       <hgroup>
-        <h1 aria-live="polite">{headline(@game)}</h1>
+        <h1 aria-live="polite">{headline(game)}</h1>
         <p>
-          <span>"{progress(@game)} · Set by {@game.tutor}"</span>
+          <span>"{progress(game)} · Set by {game.tutor}"</span>
           " · "
           <span>
-            if @game.has_hints { "Hints on" } else { "Hints off" }
+            if game.has_hints { "Hints on" } else { "Hints off" }
           </span>
         </p>
       </hgroup>
-      <GameButtons game={@game} shown={@board} is_tutor={@is_tutor} is_covered={edit @is_covered}/>
+      <GameButtons game={game} shown={@board} is_tutor={is_tutor} is_covered={edit @is_covered}/>
     </header>
-    <Scoreboard players={@players} status={@game.status} board={@board} tracked={@tracked}/>
+    <Scoreboard players={@players} status={game.status} board={@board} tracked={@tracked}/>
     <Workbench
       board={@board}
-      may_move={@game.is_my_turn() and @position == @made}
+      may_move={game.is_my_turn() and @position == @made}
       players={@players}
       movers_target={@tracked[@made % 2]}
-      on.glue={await Server.moves.glue(id, @made, value)}
+      on.glue={await Server.moves.glue(game.id, @made, value)}
     >
-      if @position < @made and not @game.is_over() {
+      if @position < @made and not game.is_over() {
         <button class="in-place-of-prompt" on.click={go_to(@made)}>
           "You're looking back. Return to the game"
         </button>
-      } else if @game.status is :to_move(seat) and not @game.is_my_turn() {
+      } else if game.status is :to_move(seat) and not game.is_my_turn() {
         <p class="in-place-of-prompt muted">"Waiting for {@players[seat].name}…"</p>
       }
       if @made > 0 {
@@ -89,15 +95,15 @@ view GameScreen(id: Text, edit move: Size? = none) at "/games/{id}" in Shell {
       if @made > 0 {
         <MoveList
           steps={@steps}
-          board={@game.board}
+          board={game.board}
           reviewed={@reviewed}
           players={@players}
           position={@position}
           on.go={go_to(value)}
         />
       }
-      if @game.is_over() {
-        <Discussion game_id={id} written={@written} position={@position} on.go={go_to(value)}/>
+      if game.is_over() {
+        <Discussion game_id={game.id} written={written} position={@position} on.go={go_to(value)}/>
       }
     </Workbench>
   </div>
