@@ -1,6 +1,6 @@
 // A game's forecasts, its mistakes, and a better move for each of those.
 import ./board { Board, Gluing }
-import ./forecasts { Forecast, Forecaster }
+import ./forecasts { Forecast, Forecaster, is_forecast }
 import ./scoring { Seat }
 import ./surface { Target }
 
@@ -9,18 +9,35 @@ import ./surface { Target }
 pub data Review { forecasts: List<Forecast?>, better_moves: List<Gluing?> }
 
 pub fn Review.new(board: Board, targets: [Target; 2]) -> Review {
-  var forecaster = Forecaster(targets)
-  moves = board.gluings.size
-  Review {
-    forecasts: List.filled_by(moves + 1, made => forecaster.forecast(board.after(made))),
-    better_moves: List.filled_by(moves, made => {
-      better_move(edit forecaster, board.after(made), board.after(made + 1))
-    }),
+  claim result.forecasts.size == board.gluings.size + 1
+    and result.better_moves.size == board.gluings.size
+  claim every made in 0..=board.gluings.size {
+    is_forecast(result.forecasts[made], board.after(made), targets)
   }
+
+  // A better move is always legal, and keeps the forecast.
+  claim every made in 0..board.gluings.size {
+    if result.better_moves[made] is some(better) {
+      keeps_forecast(board.after(made), better, targets)
+    }
+  }
+
+  var forecaster = Forecaster(targets)
+  var found = Review { forecasts: [forecaster.forecast(board.after(0))], better_moves: [] }
+  for made in 0..board.gluings.size {
+    (before, after) = (board.after(made), board.after(made + 1))
+    found.forecasts.push(forecaster.forecast(after))
+    found.better_moves.push(better_move(edit forecaster, before, after))
+  }
+
+  found
 }
 
 // Returns none unless the move from `before` to `after` was a mistake.
 fn better_move(edit forecaster: Forecaster, before: Board, after: Board) -> Gluing? {
+  claim if result is some(better) { keeps_forecast(before, better, forecaster.targets) }
+  claim forecaster.targets == old forecaster.targets
+
   forecast = try forecaster.forecast(before)
   mover = before.gluings.size % 2
   if worth(try forecaster.forecast(after), mover) >= worth(forecast, mover) { return none }
@@ -37,5 +54,13 @@ fn worth(forecast: Forecast, seat: Seat) -> Int {
   match forecast {
     :win(winner) => if winner == seat { 1 } else { -1 }
     :draw => 0
+  }
+}
+
+spec fn keeps_forecast(before: Board, gluing: Gluing, targets: [Target; 2]) -> Bool {
+  opaque
+
+  before.glued(gluing) is some(after) and any forecast: Forecast {
+    is_forecast(forecast, before, targets) and is_forecast(forecast, after, targets)
   }
 }
