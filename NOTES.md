@@ -77,6 +77,7 @@ None.
 - Hints are on unless the tutor turns them off in New game, and both students see which. With them, a
   player sees their own target's reach and marks during play, and the preview warns of a gluing that
   would lose it, which stays allowed. Games saved before there were hints have none.
+- The warning is for the twist that's chosen. The scoreboard doesn't change until the move is made.
 - A position's forecast is a win for one student or a draw: the result if both knew both targets and
   played their best, counting the points already scored. A board of up to 20 edges always has one. A
   larger board has one once at most 12 edges are free, and until then says "Too early to tell".
@@ -91,7 +92,8 @@ None.
   place of its mistake. Undo goes back through the game's moves too. The link has no names or targets.
 - Gluings made in Practice aren't kept, so a reload returns to the position that was opened. A link
   with impossible gluings says so, and shows the bare polygons. Changing the polygons clears the
-  gluings.
+  gluings, and so does changing a label.
+- An old game whose labels Practice would refuse opens there with its edges relabeled a, b, c and so on.
 - A student sees what a gluing would make before they commit to it, and can look back at any move.
 - Notes are left only once a game is over, so that none can give a target away. Its students and
   the tutors can all read and write them. Each person may have 200 on a game, of up to 1,000

@@ -1,16 +1,17 @@
 # Glue the Edges
 
-A game for two topology students. A tutor sets out some polygons with labeled edges, and gives each student a secret surface. They take turns to glue two free edges, straight or reversed, and each closed piece is a point for the student whose target it is. The board shows which corners have merged, whether each piece is one-sided, and the sum that names it. Any game can be replayed move by move, and discussed once it's over. There's a practice board and a guide too.
+A game for two topology students. A tutor sets out some polygons with labeled edges, and gives each student a secret surface. They take turns to glue two free edges, straight or reversed, and each closed piece is a point for the student whose target it is. The board shows which corners have merged, whether each piece is one-sided, and the sum that names it. With hints, each student sees whether their target is still within reach. Any game can be replayed move by move. Once it's over, the replay shows who should have won and which moves were mistakes, and it can be discussed. Any position can be taken to the practice board, and there's a guide too.
 
     ADMIN_EMAIL=you@example.com ADMIN_PASSWORD=… stet run --watch    # needs Node 22.15 or later
 
 Open http://127.0.0.1:8081 and sign in. The admin is a tutor, and can appoint others under People, once any games that they play in are over. Admins can also demote or disable each other. Invite two students there, or let them create accounts, and press New game. `stet run` prints the mail that it would send.
 
-NOTES.md has the rules, and what was decided where the brief is silent. The topology is in share/, which the server (src/) and the page (site/) both use. Start at share/topology.stet, src/state.stet and src/access.stet.
+NOTES.md has the rules, and what was decided where the brief is silent. The topology is in share/, which the server (src/) and the page (site/) both use. Start at share/topology.stet, src/state.stet and src/access.stet. Reach and forecasts are in share/reach.stet and share/review.stet. The page works them out from the targets that it's sent, so no query has them.
 
 ## Limits
 - A new label can't have a control or default-ignorable character, or equal another in Unicode's composed form (NFC). Labels that merely look alike, such as a Latin A and a Greek Α, are allowed. Saved games keep whatever labels they have.
 - Saved data may have someone who was promoted in the middle of a game. Their own account isn't told the opponent's target, and can't stop that game. But they can disable their opponent, and as an admin they can make another account a tutor. To rule that out, lower their role or stop the game.
+- Turning hints off only stops the page from showing them. They follow from the board and a student's own target, so a student could still work them out.
 
 ## What's proved, and what's only tested
 Check both with `stet prove --thorough` and `stet test --thorough --scripts`. The proofs hold the code to two files of definitions: share/definitions.stet for the topology, and src/promises.stet for what the server says and accepts.
@@ -19,7 +20,7 @@ Check both with `stet prove --thorough` and `stet test --thorough --scripts`. Th
 |-|-|
 | Each edge is glued at most once, and never to itself. A game is over just when it's stopped or no edge is free | |
 | A move is accepted just when the game is on, it's that student's turn, their screen has seen every move, and it joins two different free edges. That very gluing is saved, with its twist, and no other game changes | That it's saved once through crashes and retries, and that calls which overlap act as if they came one at a time. Each of three race tests has over 128 runs, in varied orders |
-| Whatever the mutation, students take turns, no move is changed, a game keeps its polygons, people and targets, and one that's over never changes | Joining, signing in, giving out roles, and that a visitor is refused |
+| Whatever the mutation, students take turns, no move is changed, a game keeps its polygons, people, targets and hints, and one that's over never changes | Joining, signing in, giving out roles, and that a visitor is refused |
 | Nobody's role is raised while they play in a game that's on, and only one function changes a role | That every other change of role is accepted, and what the admin is told |
 | A new game's labels have no control or default-ignorable character, and no two are equal in composed form | That New game and Practice refuse those too, and say why, and that a saved game with such labels plays on |
 | Only a tutor who isn't in a game sets it up or stops it, and any such tutor can stop one that's on. A set-up is accepted just when its polygons, students and targets are allowed, and each student gets the target that was chosen for them. Its polygons always allow a third target, so neither student can work out the other's by elimination | Which targets some polygons can make. That's compared with every ending of eight small boards |
@@ -31,12 +32,18 @@ Check both with `stet prove --thorough` and `stet test --thorough --scripts`. Th
 | Until the end, a student is sent the same game and the same list of games whatever their opponent's target is. Only one function may open a saved target, only setting up a game may make one that could be compared with it, and no index may hold one | That no other reply or refusal differs |
 | In a reply, a student's points count the pieces of that game's saved board that have no free edges, and have their own saved target's one-sidedness and corners − edges + faces. Whoever has more wins, equal points draw, and a stopped game has no winner | The two numbers that stand for each target, and the names of surfaces |
 | Corners merge, and polygons are in one piece, just when a chain of gluings joins them. Each polygon is in exactly one piece, whose corners, edges and free edges are counted rightly. It's one-sided just when no turning over of its polygons undoes every twist. Renaming edges changes no piece | The count of holes, which names a piece that's still open, and that turning or reordering polygons changes nothing |
+| A game is saved with the Hints switch that was asked for, and each reply has that | Who is shown reach, warnings, forecasts and marks, and that covering the secrets hides them |
+| | That a target is called out of reach just when no gluings can make another, and which moves lose one |
+| A position has a forecast just when its board has at most 20 edges, or at most 12 are free. The answers that the search keeps never change a forecast | That a forecast is what best play gives, since the claim shares the search's moves and scoring |
+| A better move, if one is given, is legal and has the same forecast as the position before it. The search checks that of each gluing that it tries, and panics if none passes | Which moves are mistakes, that each has a better move, and that it's the first in order |
 
 **Where the proofs stop.** They trust Stet's store and sign-in, and end at what a query or mutation returns. They don't cover a call that panics, so tests play random games through the whole server, including the largest allowed. Nor can they show that the definitions are the textbook's. For that, share/cut_and_paste.tests works out each piece another way, which never merges a corner. The two agree on every position of seven boards with eight edges, and after each move of random games of all sizes. The 1,680 ways to close an octagon also match the published counts.
 
+**How reach and forecasts are tested.** Both look only at each open piece's surface and the lengths of its rims (share/shapes.stet). What a gluing can do to those is compared with the proved topology, late in random games. Reach is a formula. It's compared with every ending of every position of seven boards with eight edges, and with the gluings that can come next at every position of every board of up to 14 edges, and throughout random games of all sizes. In random games, forecasts are compared with a search that's never cut short. Over the last four moves, they, the mistakes and the better moves are compared with trying every gluing on the board itself.
+
 **Checked as it runs.** Every change is checked for the rule that only a tutor sets someone else's name. The limits on a label, a polygon's edges, a note and a name are checked as a request is read.
 
-Nothing about what the page draws is proved. Its tests play whole games in several tabs, with lost replies and restarts, and read back the corners, arrows, sums, scores and tables. The sketches of surfaces were only looked at.
+Nothing about what the page draws is proved. Its tests play whole games in several tabs, with lost replies and restarts, and read back the corners, arrows, sums, scores and tables. They also measure, in Chromium, that each ready-made board fits at 1280 by 800. The sketches of surfaces were only looked at.
 
 ## Stet's parts
 The page uses the starter's look, data_table, combobox, dialog, tooltips, shortcuts, relative_time, avatar and icons. It leaves out:
@@ -46,7 +53,9 @@ The page uses the starter's look, data_table, combobox, dialog, tooltips, shortc
 - toasts, since each action's result shows where it was made.
 
 ## Putting it online
-Stet's pages are experimental. A tutor's first screen loads every game, which suits a class or a department, and has been tried with 1,000. At 10,000 the reply is at least 7 MB for the largest boards, and is asked for again as people move.
+Stet's pages are experimental. A tutor's first screen loads every game, which suits a class or a department, and has been tried with 1,000. At 10,000 the reply is at least 7 MB for the largest boards, and is asked for again as people move. The slowest review that was found takes about 0.3 s in Chromium.
+
+A release from before hints can't open data that this one has saved, so take a backup before you upgrade.
 
 For a hosting service, run `stet release --verify --target x86_64-linux-gnu` and then `stet deploy docker`, which adds a Dockerfile and out/backup. Ship everything in out/, and give it these settings. `stet doc DEPLOY BACKUPS` has the rest.
 - HOST=0.0.0.0 serves other machines, and PORT is 8080 by default. HOSTS lists the names that people call it by, separated by commas, such as notes.example.com or a router's nas.lan or nas.fritz.box. The server refuses any other, apart from an address or a local name such as localhost.
