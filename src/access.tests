@@ -124,7 +124,7 @@ fn set_up_users(name: Str) -> Customer {
     _ = room.game("a b c d, e f g h i j", target, Target.all[(i + 1) % Target.all.size])
   }
 
-  tutor.send(Server.moves.stop(room.game("a b c d")))
+  tutor.send(Server.moves.stop(room.game("a b c d", has_hints: false)))
   finished = room.game("a b c d")
   room.make_moves(finished, [straight(0, 2), straight(1, 3)])
   ann.send(Server.notes.add(finished, 1, "A note by {name}"))
