@@ -1,7 +1,10 @@
 # Notes
 
 ## Open questions
-None.
+- Should a rematch on polygons that make only four targets, such as the Square, be allowed to repeat
+  one? The ticket has it leave out both earlier targets. But that leaves two, so each student would
+  know the other's, and secrecy comes first. For now such a rematch draws from all four. The other
+  way to keep the secret would be to refuse it.
 
 ## Rules that always hold
 ### Who may see and do what
@@ -19,7 +22,7 @@ None.
 - Nobody's role rises while they play in a game that's on, even one with no move yet, and even if
   their account is disabled.
 - A new game's polygons allow at least three targets, so that a student's own doesn't tell them the
-  other.
+  other. For the same reason, a rematch draws from at least three.
 - Nobody writes or alters a note as someone else.
 - A note is removed only by its author or, if its author played in that game, by a tutor who didn't.
 - Every saved game and note still opens, unchanged.
@@ -35,6 +38,11 @@ None.
 - A point is given only for a connected piece with no free edges that is the student's target, and
   every such piece gives one.
 - How the polygons are labeled makes no difference to what a piece is, or to the points.
+
+### Rematches
+- A rematch has the earlier game's polygons, students and Hints switch, and the other student moves
+  first.
+- Starting a rematch never changes the earlier game or its notes.
 
 ### Reach and forecasts
 - A target is called out of reach exactly when no further gluings, by anyone, can close one more
@@ -63,6 +71,13 @@ None.
   targets are allowed.
 - Only students whose accounts aren't disabled, and who have accepted any invitation, can be given
   a game.
+- Once a game is over, even if it was stopped, any tutor who didn't play in it can start a rematch,
+  as often as they like. It's set by that tutor, has nothing glued, and is a game like any other.
+- A rematch's targets are drawn at random from those that the polygons can make, leaving out both of
+  the earlier game's unless fewer than three would be left. Games before that one don't count. Each
+  way of dealing two different targets is equally likely, whatever its forecast.
+- A rematch that New game would refuse is refused with the same reason, and the tutor stays on the
+  earlier game. A lost reply or a double press makes only one.
 - An admin who tries to promote a player is told that their games must finish or be stopped first.
   Someone whom saved data shows as already promoted mid-game keeps their role.
 - The student with more points wins, and equal points are a draw. A stopped game shows its targets
