@@ -65,6 +65,19 @@ pub fn game_to_stop(db: State, user: User, id: Str) -> Game {
   saved
 }
 
+pub fn game_to_rematch(db: State, user: User, id: Str) -> Game {
+  saved = game(db, user, id)
+  if not supervises(user, saved) {
+    fail calls.forbidden("Only a tutor who didn't play can start a rematch.")
+  }
+
+  if not saved.is_over() {
+    fail calls.invalid("A rematch has to wait until the game is over.")
+  }
+
+  saved
+}
+
 // The first and the second student's targets, as far as the user may know them.
 pub fn known_targets(db: State, user: User, id: Str) -> (Target?, Target?) {
   claim are_targets_due(db, user, id, result)
