@@ -17,6 +17,7 @@ pub data GameView {
   has_hints: Bool,
   changed_at: Moment,
   may_stop: Bool,
+  may_rematch: Bool,
 }
 
 pub fn GameView.is_over(self) -> Bool { @status is not :to_move(_) }

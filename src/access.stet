@@ -65,6 +65,8 @@ pub fn game_to_stop(db: State, user: User, id: Str) -> Game {
   saved
 }
 
+pub fn may_rematch(user: User, saved: Game) -> Bool { supervises(user, saved) and saved.is_over() }
+
 pub fn game_to_rematch(db: State, user: User, id: Str) -> Game {
   saved = game(db, user, id)
   if not supervises(user, saved) {

@@ -77,6 +77,7 @@ fn view_of(names: Names, user: User, known: KnownGame) -> GameView {
     has_hints: game.has_hints,
     changed_at: game.changed_at,
     may_stop: access.may_stop(user, game),
+    may_rematch: access.may_rematch(user, game),
   }
 }
 

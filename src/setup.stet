@@ -1,6 +1,6 @@
 // How a tutor sets up a game, by hand or as a rematch.
 import calls
-import server/backend { After, Staff, Tx, User }
+import server/backend { Staff, Tx, User }
 import server/members { Member }
 import server/private_rows { Private }
 import ../share/board { Board, Polygon }
@@ -88,31 +88,23 @@ export mutation start(
   id
 }
 
-// Returns the new game's id. A transaction can't draw a random number, so this returns `After`, and
-// Rematch's `save` is the transaction.
-export mutation rematch(_: Staff, id: Text) -> After<Rematch, Text> {
-  After(Rematch { earlier_id: id, lot: Lot(Random.below(dealing.lot_count)) })
-}
-
-data Rematch { earlier_id: Text, lot: Lot }
-
-Rematch is backend.Change {
-  fn save(self, staff: Staff, edit db: State, edit tx: Tx) -> Text {
-    user = User.of_staff(staff)
-    earlier = access.game_to_rematch(db, user, @earlier_id)
-    (some(first), some(second)) =
-      access.known_targets(db, user, @earlier_id) else panic("the end reveals both targets")
-    dealt = dealing.deal(earlier.board.polygons, Targets { first, second }, @lot)
-    start(
-      staff,
-      edit db,
-      edit tx,
-      earlier.board.polygons,
-      Assignment { student_id: earlier.second_id, target: dealt.first },
-      Assignment { student_id: earlier.first_id, target: dealt.second },
-      earlier.has_hints,
-    )
-  }
+// Returns the new game's id.
+export mutation rematch(staff: Staff, edit db: State, edit tx: Tx, id: Text) -> Text {
+  user = User.of_staff(staff)
+  earlier = access.game_to_rematch(db, user, id)
+  (some(first), some(second)) =
+    access.known_targets(db, user, id) else panic("the end reveals both targets")
+  lot = Lot(Random.below(dealing.lot_count))
+  dealt = dealing.deal(earlier.board.polygons, Targets { first, second }, lot)
+  start(
+    staff,
+    edit db,
+    edit tx,
+    earlier.board.polygons,
+    Assignment { student_id: earlier.second_id, target: dealt.first },
+    Assignment { student_id: earlier.first_id, target: dealt.second },
+    earlier.has_hints,
+  )
 }
 
 // Whether `can_make` is right is only tested.

@@ -1,5 +1,6 @@
 // One game, for its students to play and for anyone who may see it to go through move by move.
 import icons { Icon }
+import router
 import widgets/dialog
 import widgets/shortcuts { Command }
 import ../../share/board { Board }
@@ -9,6 +10,7 @@ import ../../src/account
 import ../../src/games
 import ../../src/moves
 import ../../src/notes { NoteView }
+import ../../src/setup
 import ./discussion { Discussion }
 import ./layout { Shell }
 import ./polygon_text
@@ -122,6 +124,11 @@ view GameButtons(game: GameView, shown: Board, is_tutor: Bool, edit is_covered: 
     if is_sure { await Server.moves.stop(game.id) }
   }
 
+  fn start_rematch() {
+    id = await Server.setup.rematch(game.id)
+    router.push("/games/{id}")
+  }
+
   <div class="row end">
     if not game.is_over() {
       <button class="ghost" on.click={@is_covered = not @is_covered}>
@@ -141,5 +148,8 @@ view GameButtons(game: GameView, shown: Board, is_tutor: Bool, edit is_covered: 
       </a>
     }
     if game.may_stop { <button on.click={await stop()}>"Stop the game"</button> }
+    if game.may_rematch {
+      <button on.click={await start_rematch()}><Icon name={icons.swords}/>"Rematch"</button>
+    }
   </div>
 }
