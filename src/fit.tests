@@ -79,3 +79,19 @@ test "six decagons' words stand well apart" {
     }
   })
 }
+
+test "six decagons' words are much closer to their own polygons than to the next row" {
+  set_time_limit(2m)
+  play(() => {
+    room = Classroom()
+    tab = open_on_laptop(room.ann, "/games/{room.game(six_decagons())}")
+    (words, labels) = (tab.bounding_boxes(css(".word")), tab.bounding_boxes(css(".label")))
+
+    // A decagon's first edge is at its top, and its sixth at its bottom.
+    for i in 0..3 {
+      (word, own, next) = (words[i], labels[10 * i + 5], labels[10 * (i + 3)])
+      (above, below) = (word.y - (own.y + own.height), next.y - (word.y + word.height))
+      expect above >= 0.0 and below >= 24.0 and below >= 3.0 * above
+    }
+  })
+}

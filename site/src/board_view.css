@@ -4,6 +4,7 @@
   display: flex;
   flex-wrap: wrap;
   justify-content: center;
+  row-gap: 2rem;
   padding: 0 0.5rem 1rem;
   border: 1px solid var(--border);
   border-radius: var(--radius);
