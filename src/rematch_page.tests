@@ -211,6 +211,13 @@ test "pressing again while the reply or the new screen is on its way makes no mo
   })
 }
 
+test "the guide mentions rematches" {
+  play(() => {
+    tab = Classroom().ann.open_tab("/guide")
+    expect tab.is_visible("Rematches") and tab.screen().contains("a tutor can press Rematch")
+  })
+}
+
 // Tess's screen for a game on two hexagons, which was saved and played before there were hints.
 fn open_old_game(room: Classroom, first_label: Str) -> BrowserTab {
   id = old_data.game_unchecked(room, "{first_label} b c d e f, g h i j k l", :sphere, :torus)

@@ -24,9 +24,6 @@ view GuideScreen() at "/guide" in Shell {
       "Each piece that has no free edges and is your target gives you a point, whoever closed it. When no edge is free, most points wins."
     </li>
   </ol>
-  <p>
-    "Once a game is over, a tutor can press Rematch to have you play the same polygons again, with the other student moving first. Your targets are drawn at random, leaving out that game's two unless the polygons make only four, as a square does."
-  </p>
 
   <section>
     <h2>"Reading the board"</h2>
@@ -118,6 +115,13 @@ view GuideScreen() at "/guide" in Shell {
         </p>
       </article>
     </div>
+  </section>
+
+  <section>
+    <h2>"Rematches"</h2>
+    <p>
+      "Once a game is over, a tutor can press Rematch to have you play the same polygons again, with the other student moving first. Your targets are drawn at random, leaving out that game's two unless the polygons make only four, as a square does."
+    </p>
   </section>
 }
 
