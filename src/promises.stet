@@ -2,9 +2,10 @@
 // proved to keep to this. It calls nothing in access.stet, so a slip there can't change it too.
 import server/backend { User }
 import server/private_rows
-import ../share/board { Board, Gluing }
+import ../share/board { Board, Gluing, Polygon }
 import ../share/game_view { GameView, Player, Secret }
 import ../share/scoring { Status }
+import ../share/setting_out
 import ../share/surface { Target }
 import ../share/topology { Topology }
 import ./roles { Role }
@@ -34,6 +35,18 @@ pub spec fn are_targets_due(db: State, user: User, id: Str, told: (Target?, Targ
   } else {
     told.0 is none and told.1 == saved.second
   }
+}
+
+// A rematch's target is one that the polygons can make. It's new, unless too few new ones are left
+// to keep a secret.
+pub spec fn may_be_dealt(polygons: [Polygon], earlier: Targets, target: Target) -> Bool {
+  is_new_target(polygons, earlier, target)
+    or (setting_out.can_make(polygons, target)
+      and Target.all.count(other => is_new_target(polygons, earlier, other)) < 3)
+}
+
+spec fn is_new_target(polygons: [Polygon], earlier: Targets, target: Target) -> Bool {
+  setting_out.can_make(polygons, target) and target != earlier.first and target != earlier.second
 }
 
 // ## A game in a reply

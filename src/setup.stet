@@ -9,7 +9,7 @@ import ../share/surface { Target }
 import ./access
 import ./account
 import ./dealing { Lot }
-import ./promises { saved_targets }
+import ./promises { may_be_dealt, saved_targets }
 import ./roles { Role }
 import ./state { database, Game, State, Targets }
 
@@ -90,6 +90,50 @@ export mutation start(
 
 // Returns the new game's id.
 export mutation rematch(staff: Staff, edit db: State, edit tx: Tx, id: Text) -> Text {
+  spec caller = User.of_staff(staff)
+
+  // Any tutor who didn't play can rematch a game that's over, if New game would take its set-up.
+  claim succeeds
+    == ((old db).games.row(id) is some(was)
+      and was.is_over()
+      and caller.role >= Role.tutor.rank()
+      and caller.id != was.first_id
+      and caller.id != was.second_id
+      and setting_out.problem_with(was.board.polygons) is none
+      and setting_out.keeps_targets_secret(was.board.polygons)
+      and may_play(old tx, was.first_id)
+      and may_play(old tx, was.second_id))
+
+  // It has the earlier game's polygons, students and hints, and the other student moves first.
+  claim if succeeds {
+    (old db).games.row(id) is some(was)
+      and db.games.row(result) is some(saved)
+      and saved.board.polygons == was.board.polygons
+      and saved.board.gluings.is_empty()
+      and not saved.is_stopped
+      and (saved.first_id, saved.second_id) == (was.second_id, was.first_id)
+      and saved.has_hints == was.has_hints
+      and saved.tutor_id == tx.user_id
+  }
+
+  claim if succeeds {
+    (old db).games.row(id) is some(was)
+      and saved_targets(old db, id) is some(before)
+      and saved_targets(db, result) is some(after)
+      and may_be_dealt(was.board.polygons, before, after.first)
+      and may_be_dealt(was.board.polygons, before, after.second)
+  }
+
+  // It adds one game, and changes no other game, target or note.
+  claim if succeeds {
+    (old db).games.row(result) is none
+      and db.games.differs_only_at((old db).games, result)
+      and db.targets.differs_only_at((old db).targets, result)
+      and identical(db.notes, (old db).notes)
+  }
+
+  claim if fails { identical(db, old db) }
+
   user = User.of_staff(staff)
   earlier = access.game_to_rematch(db, user, id)
   (some(first), some(second)) =
@@ -109,11 +153,14 @@ export mutation rematch(staff: Staff, edit db: State, edit tx: Tx, id: Text) -> 
 
 // Whether `can_make` is right is only tested.
 spec fn may_be_given(tx: Tx, polygons: [Polygon], assignment: Assignment) -> Bool {
-  assignment.student_id != tx.user_id
-    and tx.members.get(assignment.student_id) is some(member)
+  may_play(tx, assignment.student_id) and setting_out.can_make(polygons, assignment.target)
+}
+
+spec fn may_play(tx: Tx, student_id: Str) -> Bool {
+  student_id != tx.user_id
+    and tx.members.get(student_id) is some(member)
     and member.role == Role.student.rank()
     and not (member.disabled or member.invited)
-    and setting_out.can_make(polygons, assignment.target)
 }
 
 fn check_assignment(tx: Tx, polygons: [Polygon], assignment: Assignment) {
