@@ -1,6 +1,6 @@
 # Glue the Edges
 
-A game for two topology students. A tutor sets out some polygons with labeled edges, and gives each student a secret surface. They take turns to glue two free edges, straight or reversed, and each closed piece is a point for the student whose target it is. The board shows which corners have merged, whether each piece is one-sided, and the sum that names it. With hints, each student sees whether their target is still within reach. Any game can be replayed move by move. Once it's over, the replay shows who should have won and which moves were mistakes, and it can be discussed. Any position can be taken to the practice board, and there's a guide too.
+A game for two topology students. A tutor sets out some polygons with labeled edges, and gives each student a secret surface. They take turns to glue two free edges, straight or reversed, and each closed piece is a point for the student whose target it is. The board shows which corners have merged, whether each piece is one-sided, and the sum that names it. With hints, each student sees whether their target is still within reach. Any game can be replayed move by move. Once it's over, the replay shows who should have won and which moves were mistakes, and it can be discussed. A tutor can then start a rematch in one press, with the other student first and targets drawn at random. Any position can be taken to the practice board, and there's a guide too.
 
     ADMIN_EMAIL=you@example.com ADMIN_PASSWORD=… stet run --watch    # needs Node 22.15 or later
 
@@ -11,6 +11,7 @@ NOTES.md has the rules, and what was decided where the brief is silent. The topo
 ## Limits
 - A new label can't have a control or default-ignorable character, or equal another in Unicode's composed form (NFC). Labels that merely look alike, such as a Latin A and a Greek Α, are allowed. Saved games keep whatever labels they have.
 - Saved data may have someone who was promoted in the middle of a game. Their own account isn't told the opponent's target, and can't stop that game. But they can disable their opponent, and as an admin they can make another account a tutor. To rule that out, lower their role or stop the game.
+- On polygons that make only four targets, such as the Square, a rematch may repeat the earlier game's. Leaving those out would tell each student the other's.
 - Turning hints off only stops the page from showing them. They follow from the board and a student's own target, so a student could still work them out.
 
 ## What's proved, and what's only tested
@@ -24,6 +25,8 @@ Check both with `stet prove --thorough` and `stet test --thorough --scripts`. Th
 | Nobody's role is raised while they play in a game that's on, and only one function changes a role | That every other change of role is accepted, and what the admin is told |
 | A new game's labels have no control or default-ignorable character, and no two are equal in composed form | That New game and Practice refuse those too, and say why, and that a saved game with such labels plays on |
 | Only a tutor who isn't in a game sets it up or stops it, and any such tutor can stop one that's on. A set-up is accepted just when its polygons, students and targets are allowed, and each student gets the target that was chosen for them. Its polygons always allow a third target, so neither student can work out the other's by elimination | Which targets some polygons can make. That's compared with every ending of eight small boards |
+| A rematch is accepted just when the game is over, a tutor who didn't play asks, and its polygons and students are still allowed. It has the same polygons, students and hints, with nothing glued and the other student first. No other game, target or note changes | Who has the button, and that a lost reply or a double press makes one game and opens it |
+| A rematch's targets come from at least three that its polygons can make. Neither is one of the earlier game's, unless leaving those out would leave fewer than three | That each deal is equally likely, and that a student's own target never settles the other. Both are checked for every number that can be drawn |
 | Notes wait for the end, and only their author writes or alters one. One is removed only by its author or, if they played in that game, by any tutor who didn't. Just those who may see the game can read and add them, up to 200 each. A note is saved as it was written, and removing one removes just that | That all of a game's notes are listed, in order, with their moves and authors |
 | A reply marks a note as a player's just when its author played in that game, and as removable just when its reader may remove it | The badges and the buttons that the page draws from those |
 | | That the standings give namesakes their addresses, and that no student is sent anyone else's |
@@ -50,7 +53,7 @@ The page uses the starter's look, data_table, combobox, dialog, tooltips, shortc
 - zoomable, since the polygons wrap to fit the screen, and a press on one has to pick an edge;
 - sortable, since the polygons' order makes no difference to a game;
 - panes, tabs and menus, since a board, its pieces and its few buttons are meant to be seen together;
-- toasts, since each action's result shows where it was made.
+- toasts, since each action's result shows where it was made, and Stet's own notice gives a refusal.
 
 ## Putting it online
 Stet's pages are experimental. A tutor's first screen loads every game, which suits a class or a department, and has been tried with 1,000. At 10,000 the reply is at least 7 MB for the largest boards, and is asked for again as people move. The slowest review that was found takes about 0.3 s in Chromium.
