@@ -26,7 +26,7 @@ Check both with `stet prove --thorough` and `stet test --thorough --scripts`. Th
 | A new game's labels have no control or default-ignorable character, and no two are equal in composed form | That New game and Practice refuse those too, and say why, and that a saved game with such labels plays on |
 | Only a tutor who isn't in a game sets it up or stops it, and any such tutor can stop one that's on. A set-up is accepted just when its polygons, students and targets are allowed, and each student gets the target that was chosen for them. Its polygons always allow a third target, so neither student can work out the other's by elimination | Which targets some polygons can make. That's compared with every ending of eight small boards |
 | A rematch is accepted just when the game is over, a tutor who didn't play asks, and its polygons and students are still allowed. It has the same polygons, students and hints, with nothing glued and the other student first. No other game, target or note changes | Who has the button, and that a lost reply or a double press makes one game and opens it |
-| A rematch's targets come from at least three that its polygons can make. Neither is one of the earlier game's, unless leaving those out would leave fewer than three | That each deal is equally likely, and that a student's own target never settles the other. Both are checked for every number that can be drawn |
+| A rematch's targets come from at least three that its polygons can make. Neither is one of the earlier game's, unless leaving those out would leave fewer than three | That each deal is equally likely, and that a student's own target never settles the other. Both are checked on seven boards, for every earlier pair of targets and every number that can be drawn |
 | Notes wait for the end, and only their author writes or alters one. One is removed only by its author or, if they played in that game, by any tutor who didn't. Just those who may see the game can read and add them, up to 200 each. A note is saved as it was written, and removing one removes just that | That all of a game's notes are listed, in order, with their moves and authors |
 | A reply marks a note as a player's just when its author played in that game, and as removable just when its reader may remove it | The badges and the buttons that the page draws from those |
 | | That the standings give namesakes their addresses, and that no student is sent anyone else's |
