@@ -17,36 +17,61 @@ NOTES.md has the rules, and what was decided where the brief is silent. The topo
 ## What's proved, and what's only tested
 Check both with `stet prove --thorough` and `stet test --thorough --scripts`. The proofs hold the code to two files of definitions: share/definitions.stet for the topology, and src/promises.stet for what the server says and accepts.
 
+**Playing**
+
 | Proved | Only tested |
 |-|-|
 | Each edge is glued at most once, and never to itself. A game is over just when it's stopped or no edge is free | |
-| A move is accepted just when the game is on, it's that student's turn, their screen has seen every move, and it joins two different free edges. That very gluing is saved, with its twist, and no other game changes | That it's saved once through crashes and retries, and that calls which overlap act as if they came one at a time. Each of three race tests has over 128 runs, in varied orders |
-| Whatever the mutation, students take turns, no move is changed, a game keeps its polygons, people, targets and hints, and one that's over never changes | Joining, signing in, giving out roles, and that a visitor is refused |
-| Nobody's role is raised while they play in a game that's on, and only one function changes a role | That every other change of role is accepted, and what the admin is told |
-| A new game's labels have no control or default-ignorable character, and no two are equal in composed form | That New game and Practice refuse those too, and say why, and that a saved game with such labels plays on |
-| Only a tutor who isn't in a game sets it up or stops it, and any such tutor can stop one that's on. A set-up is accepted just when its polygons, students and targets are allowed, and each student gets the target that was chosen for them. Its polygons always allow a third target, so neither student can work out the other's by elimination | Which targets some polygons can make. That's compared with every ending of eight small boards |
-| A rematch is accepted just when the game is over, a tutor who didn't play asks, and its polygons and students are still allowed. It has the same polygons, students and hints, with nothing glued and the other student first. No other game, target or note changes | Who has the button, and that a lost reply or a double press makes one game and opens it |
-| A rematch's targets come from at least three that its polygons can make. Neither is one of the earlier game's, unless leaving those out would leave fewer than three | That each deal is equally likely, and that a student's own target never settles the other. Both are checked on seven boards, for every earlier pair of targets and every number that can be drawn |
-| Notes wait for the end, and only their author writes or alters one. One is removed only by its author or, if they played in that game, by any tutor who didn't. Just those who may see the game can read and add them, up to 200 each. A note is saved as it was written, and removing one removes just that | That all of a game's notes are listed, in order, with their moves and authors |
-| A reply marks a note as a player's just when its author played in that game, and as removable just when its reader may remove it | The badges and the buttons that the page draws from those |
-| | That the standings give namesakes their addresses, and that no student is sent anyone else's |
-| A student is sent only the games that they play in, singly or in their list, which has them all. A tutor's list has every game. None comes twice | The list's order, and a game's names, date and Stop button |
-| A student is always told their own target, and their opponent's just when the game is over, whatever their role. Any other tutor is told both | |
-| Until the end, a student is sent the same game and the same list of games whatever their opponent's target is. Only one function may open a saved target, only setting up a game may make one that could be compared with it, and no index may hold one | That no other reply or refusal differs |
-| In a reply, a student's points count the pieces of that game's saved board that have no free edges, and have their own saved target's one-sidedness and corners − edges + faces. Whoever has more wins, equal points draw, and a stopped game has no winner | The two numbers that stand for each target, and the names of surfaces |
-| Corners merge, and polygons are in one piece, just when a chain of gluings joins them. Each polygon is in exactly one piece, whose corners, edges and free edges are counted rightly. It's one-sided just when no turning over of its polygons undoes every twist. Renaming edges changes no piece | The count of holes, which names a piece that's still open, and that turning or reordering polygons changes nothing |
-| A game is saved with the Hints switch that was asked for, and each reply has that | Who is shown reach, warnings, forecasts and marks, and that covering the secrets hides them |
-| | That a target is called out of reach just when no gluings can make another, and which moves lose one |
-| A position has a forecast just when its board has at most 20 edges, or at most 12 are free. The answers that the search keeps never change a forecast | That a forecast is what best play gives, since the claim shares the search's moves and scoring |
-| A better move, if one is given, is legal and has the same forecast as the position before it. The search checks that of each gluing that it tries, and panics if none passes | Which moves are mistakes, that each has a better move, and that it's the first in order |
+| A move is accepted just when the game is on, it's that student's turn, their screen has seen every move, and it joins two different free edges. It's saved as it was asked for, and no other game changes | That it's saved once through crashes and retries, and that calls which overlap act as if they came one at a time |
+| Students take turns, and no move is ever changed. A game keeps its polygons, people, targets and Hints switch, and one that's over never changes | |
+| Corners merge, and polygons are in one piece, just when a chain of gluings joins them. Each polygon is in exactly one piece, whose corners, edges and free edges are counted rightly. A piece is one-sided just when no turning over of its polygons undoes every twist. Renaming edges changes no piece | The names of surfaces, the count of an open piece's holes, and that turning or reordering polygons changes nothing |
+| The server gives a student one point for each piece that has no free edges and matches their target, in one-sidedness and in corners − edges + faces. More points wins, equal points draw, and a stopped game has no winner | That each target has the right one-sidedness and sum, and the totals in the standings |
 
-**Where the proofs stop.** They trust Stet's store and sign-in, and end at what a query or mutation returns. They don't cover a call that panics, so tests play random games through the whole server, including the largest allowed. Nor can they show that the definitions are the textbook's. For that, share/cut_and_paste.tests works out each piece another way, which never merges a corner. The two agree on every position of seven boards with eight edges, and after each move of random games of all sizes. The 1,680 ways to close an octagon also match the published counts.
+**Secrets and people**
+
+| Proved | Only tested |
+|-|-|
+| A student can open and list just the games that they play in, and a tutor every game. No list has a game twice | The list's order, and a game's names and date |
+| A player is always told their own target, and their opponent's just when the game is over, whatever their role. A tutor who isn't playing is told both | |
+| Until the end, a player is sent the same game and the same list of games whatever their opponent's target is | That nothing else the server says gives it away |
+| Nobody's role is raised while they play in a game that's on | Joining, signing in, other changes of role, and that a visitor is refused |
+| | That no student is sent anyone else's email address, and that the standings show the addresses of students who share a name |
+
+**Setting up a game or a rematch**
+
+Which targets some polygons can make is only tested, against every ending of eight small boards. These proofs take that answer on trust.
+
+| Proved | Only tested |
+|-|-|
+| Only a tutor who isn't in a game sets it up or stops it, and any such tutor can stop one that's on | |
+| A new game is accepted just when its polygons, students and targets are allowed. It has the polygons, targets and Hints switch that were chosen. Its polygons can make a third target too, so a student's own doesn't tell them the other | |
+| A new game's labels have no invisible character, and none is repeated, as Limits explains | That New game and Practice say why they refuse a label, and that an old game with such labels plays on |
+| A rematch is accepted just when the game is over, a tutor who didn't play asks, and its polygons and students are still allowed. It has the same polygons, students and Hints switch, with nothing glued and the other student first. No other game, target or note changes | That a lost reply or a double press makes one game and opens it |
+| A rematch's two targets differ, and its polygons can make both. Neither is one of the earlier game's, unless leaving those out would leave fewer than three | That they're drawn at random with each deal equally likely, and so that a student's own doesn't tell them the other. Dealing is checked on seven boards, for every earlier pair of targets and every possible draw |
+
+**Notes**
+
+| Proved | Only tested |
+|-|-|
+| Just those who may see a game can read its notes and, once it's over, add up to 200 each. A note is saved as it was written, and nobody writes or alters one as someone else | That all of a game's notes are listed, in order, with their moves and authors |
+| A note is removed only by its author or, if they played in that game, by a tutor who didn't. No other note goes with it | |
+| The server says rightly whether a note's author played in that game, and whether its reader may remove it | |
+
+**Reach and forecasts**
+
+| Proved | Only tested |
+|-|-|
+| | That a target is called out of reach just when no gluings can make another, and which moves lose one |
+| A position has a forecast just when its board has at most 20 edges, or at most 12 are free. Its forecast is the same whichever positions were looked at before | That a forecast is what best play gives |
+| A better move, if one is given, is legal and keeps the forecast. That holds because each is checked before it's shown | Which moves are mistakes, that each has a better move, and that it's the first in order |
+
+**Where the proofs stop.** They trust Stet's store and sign-in. They don't cover a call that crashes, so tests play random games through the whole server, including the largest allowed. Nor can they show that the definitions are the textbook's. For that, share/cut_and_paste.tests works out each piece another way, which never merges a corner. The two agree on every position of seven boards with eight edges, and after each move of random games of all sizes. The 1,680 ways to close an octagon also match the published counts.
 
 **How reach and forecasts are tested.** Both look only at each open piece's surface and the lengths of its rims (share/shapes.stet). What a gluing can do to those is compared with the proved topology, late in random games. Reach is a formula. It's compared with every ending of every position of seven boards with eight edges, and with the gluings that can come next at every position of every board of up to 14 edges, and throughout random games of all sizes. In random games, forecasts are compared with a search that's never cut short. Over the last four moves, they, the mistakes and the better moves are compared with trying every gluing on the board itself.
 
 **Checked as it runs.** Every change is checked for the rule that only a tutor sets someone else's name. The limits on a label, a polygon's edges, a note and a name are checked as a request is read.
 
-Nothing about what the page draws is proved. Its tests play whole games in several tabs, with lost replies and restarts, and read back the corners, arrows, sums, scores and tables. They also measure, in Chromium, that each ready-made board fits at 1280 by 800. The sketches of surfaces were only looked at.
+**What the page shows is only tested.** That includes its buttons and badges, the points on its scoreboard, who is shown hints and forecasts, and that covering the secrets hides them. Its tests play whole games in several tabs, with lost replies and restarts, and read back the corners, arrows, sums, scores and tables. They also measure, in Chromium, that each ready-made board fits at 1280 by 800. The sketches of surfaces were only looked at.
 
 ## Stet's parts
 The page uses the starter's look, data_table, combobox, dialog, tooltips, shortcuts, relative_time, avatar and icons. It leaves out:
