@@ -1,0 +1,79 @@
+// A note that has been typed, but not added yet.
+import test_tabs { BrowserTab, css }
+import server/scenarios
+import ../share/board { straight }
+import ./account { sign_in_by_form, signed_in }
+import ./classroom { Classroom }
+import ./game_page { await_headline }
+import ./main { play }
+import ./notes
+import ./people
+import ./rematch { game_count, three_squares }
+
+with scenarios, test_tabs
+
+const unfinished = "Bo, reversing c and d here would have held the draw."
+
+// Returns the id of a game that Ann won, and a tab in which Tess has begun a note on its move 2.
+fn begin_note(room: Classroom) -> (Text, BrowserTab) {
+  id = room.game(three_squares, :sphere, :torus)
+  room.make_moves(
+    id,
+    [(0, 1), (4, 5), (2, 3), (8, 9), (6, 7), (10, 11)].map(it => straight(it.0, it.1)),
+  )
+  tab = room.tess.open_tab("/games/{id}?move=2")
+  tab.type("Your note", unfinished)
+  (id, tab)
+}
+
+fn saved_notes(room: Classroom, id: Str) -> List<(Size, Text)> {
+  room.tess.send(Server.notes.list(id)).map(note => (note.move, copy note.text))
+}
+
+test "a note that's being written outlasts Rematch, Back and a reload, until it's added" {
+  play(() => {
+    room = Classroom()
+    (id, tab) = begin_note(room)
+    tab.click("Rematch")
+    await_headline(tab, "Bo to move")
+    expect game_count(room) == 2 and tab.browser_messages().is_empty()
+
+    tab.back()
+    await_headline(tab, "Ann won")
+    expect tab.address() == "/games/{id}?move=2" and tab.value("Your note") == unfinished
+    tab.reload()
+    expect tab.value("Your note") == unfinished and saved_notes(room, id).is_empty()
+
+    tab.click("Add to move 2")
+    expect saved_notes(room, id) == [(2, unfinished)] and tab.value("Your note") == ""
+    tab.reload()
+    expect tab.value("Your note") == "" and tab.texts(css(".note p")) == [unfinished]
+  })
+}
+
+test "it isn't carried to the rematch, or shown to the next person at the computer" {
+  play(() => {
+    (id, tab) = begin_note(Classroom())
+    tab.click("Rematch")
+    await_headline(tab, "Bo to move")
+    tab.click("Stop the game")
+    tab.click("Stop it")
+    await_headline(tab, "Stopped by a tutor")
+    expect tab.value("Your note") == "" and not tab.screen().contains(unfinished)
+
+    tab.click("Sign out")
+    sign_in_by_form(tab, "bo", "a-password")
+    tab.visit("/games/{id}?move=2")
+    expect tab.value("Your note") == "" and not tab.screen().contains(unfinished)
+  })
+}
+
+test "it outlasts a rematch that's refused" {
+  play(() => {
+    room = Classroom()
+    (_, tab) = begin_note(room)
+    signed_in("admin").send(Server.people.set_disabled(room.bo_id, true))
+    tab.click("Rematch")
+    expect tab.screen().contains("isn't a student") and tab.value("Your note") == unfinished
+  })
+}
