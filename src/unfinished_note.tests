@@ -1,6 +1,6 @@
 // A note that has been typed, but not added yet.
 import test_tabs { BrowserTab, css }
-import server/scenarios
+import server/scenarios { wait }
 import ../share/board { straight }
 import ./account { sign_in_by_form, signed_in }
 import ./classroom { Classroom }
@@ -75,5 +75,55 @@ test "it outlasts a rematch that's refused" {
     signed_in("admin").send(Server.people.set_disabled(room.bo_id, true))
     tab.click("Rematch")
     expect tab.screen().contains("isn't a student") and tab.value("Your note") == unfinished
+  })
+}
+
+// This finds the controls by itself, so it covers one that's added later.
+test "it outlasts every link and button above the board, and each step through the game" {
+  set_time_limit(3m)
+  play(() => {
+    (id, tab) = begin_note(Classroom())
+    controls = tab.texts(css("main header :is(a, button), nav a"))
+    expect controls.has("Rematch") and controls.has("Games")
+    for control in controls + ["Next move", "First position", "Your account"] {
+      tab.click(control)
+      wait(2s)
+      if not tab.address().starts_with("/games/{id}") { tab.back() }
+      await_headline(tab, "Ann won")
+      expect (control, tab.value("Your note")) == (control, unfinished)
+    }
+  })
+}
+
+test "nobody else who uses the browser is shown it, however its author left" {
+  (way_out, is_signed_out) = (each("Rematch", "Games", "Next move"), each(true, false))
+  set_time_limit(2m)
+  play(() => {
+    room = Classroom()
+    (id, tab) = begin_note(room)
+    tab.click(way_out)
+    wait(2s)
+    if is_signed_out {
+      tab.click("Sign out")
+    } else {
+      signed_in("admin").send(Server.people.set_disabled(room.tess_id, true))
+      tab.reload()
+    }
+
+    sign_in_by_form(tab, "bo", "a-password")
+    if way_out != "Next move" { tab.back() }
+    expect not tab.screen().contains(unfinished)
+    tab.visit("/games/{id}?move=2")
+    expect tab.value("Your note") == "" and not tab.screen().contains(unfinished)
+  })
+}
+
+test "signing out takes it off the computer" {
+  play(() => {
+    (id, tab) = begin_note(Classroom())
+    tab.click("Sign out")
+    sign_in_by_form(tab, "tess", "a-password")
+    tab.visit("/games/{id}?move=2")
+    expect tab.value("Your note") == "" and not tab.screen().contains(unfinished)
   })
 }
