@@ -24,6 +24,7 @@
 - A new game's polygons allow at least three targets, so that a student's own doesn't tell them the
   other. For the same reason, a rematch draws from at least three.
 - Nobody writes or alters a note as someone else.
+- A note that someone hasn't added yet is never shown to anyone else.
 - A note is removed only by its author or, if its author played in that game, by a tutor who didn't.
 - Every saved game and note still opens, unchanged.
 
@@ -113,6 +114,8 @@
 - Notes are left only once a game is over, so that none can give a target away. Its students and
   the tutors can all read and write them. Each person may have 200 on a game, of up to 1,000
   characters each. A note that's been removed doesn't count, and removing one has to be confirmed.
+- A note that hasn't been added stays in its game's box on that device, through a rematch, a link or
+  a reload, until its author adds it, discards it or signs out. It may go when their session ends.
 - Authors can remove their own notes for as long as they can see the game. So a tutor who's been made
   a student can't, and nor can anyone else.
 - Names may repeat. So each note has a badge, apart from its author's name and its text. It says

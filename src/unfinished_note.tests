@@ -127,3 +127,20 @@ test "signing out takes it off the computer" {
     expect tab.value("Your note") == "" and not tab.screen().contains(unfinished)
   })
 }
+
+test "one that's too long stays in the box, and one whose reply is lost is added once" {
+  play(() => {
+    room = Classroom()
+    (id, tab) = begin_note(room)
+    tab.paste("Your note", "x".repeat(1000))
+    tab.click("Add to move 2")
+    expect tab.screen().contains("1,000 characters") and tab.value("Your note").contains(unfinished)
+
+    tab.type("Your note", unfinished)
+    tab.set_network(:lost_reply(1))
+    tab.click("Add to move 2")
+    tab.reload()
+    wait(1m)
+    expect saved_notes(room, id) == [(2, unfinished)] and tab.value("Your note") == ""
+  })
+}

@@ -1,11 +1,15 @@
 // The notes on a game that's over, and a form to add one at the position that's showing.
+import drafts
+import editing { Draft }
 import icons { Icon }
 import widgets/dialog
 import widgets/relative_time { RelativeTime }
-import ../../src/notes { NoteView }
+import ../../src/notes { NoteText, NoteView }
 import ./layout { IconButton }
 
 pub view Discussion(game_id: Str, written: [NoteView], position: Size, on.go: Int) {
+  var draft = Draft<NoteText>.blank()
+
   <div class="stack discussion">
     <h2>"Notes"</h2>
     <ul class="list" tabindex="-1">
@@ -19,6 +23,7 @@ pub view Discussion(game_id: Str, written: [NoteView], position: Size, on.go: In
       }
     </ul>
     <form
+      edits={edit @draft}
       key={game_id}
       on.submit={
         await Server.notes.add(game_id, position, form)
@@ -27,7 +32,7 @@ pub view Discussion(game_id: Str, written: [NoteView], position: Size, on.go: In
     >
       <div>
         <textarea
-          name="text"
+          value={edit @draft}
           aria-label="Your note"
           placeholder="What could have gone differently here?"
           required
@@ -39,6 +44,8 @@ pub view Discussion(game_id: Str, written: [NoteView], position: Size, on.go: In
         </button>
         <small>"Both students and every tutor can read it."</small>
       </div>
+      // Plain typing is dropped when code leaves the screen, as Rematch does, but a draft is kept.
+      <drafts.Autosave name="note"/>
     </form>
   </div>
 }
