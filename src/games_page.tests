@@ -4,6 +4,7 @@ import server/scenarios { becomes_true, wait }
 import ../share/board { reversed, straight }
 import ./account { signed_in }
 import ./classroom { Classroom }
+import ./games
 import ./main { play }
 import ./moves
 import ./people { invited, joined_as }
@@ -80,6 +81,33 @@ test "students who have the same name are told apart by their addresses, for tut
 
     _ = joined_as("bo", "small-bo")
     expect standings(room) == rows
+  })
+}
+
+// Each pair has whether the two are namesakes.
+const similar_names: List<(Text, Text, Bool)> = [
+  ("Ann Lee", "Ann Lee ", true),
+  ("Ann Lee", "Ann  Lee", true),
+  ("Ann Lee", "Ann\u{a0}Lee", true),
+  ("Ann Lee", "A\u{200b}nn Lee", true),
+  ("Zo\u{eb}", "Zoe\u{308}", true),
+  ("Ann Lee", "AnnLee", false),
+  ("Ann Lee", "ann lee", false),
+  ("Ann Lee", "\u{391}nn Lee", false),
+]
+
+test "names that differ only in spaces, invisible characters or composition are the same" {
+  set_time_limit(2m)
+  (one, other, are_namesakes) = copy similar_names[each(0..similar_names.size)]
+  play(() => {
+    ((ann, ann_id), (bo, bo_id)) = (joined_as(one, "first"), joined_as(other, "second"))
+    room = Classroom { ..Classroom(), ann, ann_id, bo, bo_id }
+    id = room.finished_square_game()
+    shown = room.tess.open_tab("/").texts(css(".standings td .muted"))
+    expect shown == if are_namesakes { ["first@example.com", "second@example.com"] } else { [] }
+    expect room.tess.send(Server.games.one(id)).players.map(it => it.name) == [one, other]
+    expect not room.ann.open_tab("/").received_text().contains("second@")
+    expect not room.bo.open_tab("/").received_text().contains("first@")
   })
 }
 
