@@ -120,5 +120,5 @@
   a student can't, and nor can anyone else.
 - Names may repeat. So each note has a badge, apart from its author's name and its text. It says
   "Student" if the author played in that game, and otherwise "Tutor", whatever their role is today.
-- In the tutors' standings, students who have the very same name are each shown with their email
-  address. That's so even if the other has no finished game, and so no row.
+- In the tutors' standings, students who have the same name, as README.md explains, are each shown
+  with their email address. That's so even if the other has no finished game, and so no row.

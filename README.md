@@ -10,6 +10,8 @@ NOTES.md has the rules, and what was decided where the brief is silent. The topo
 
 ## Limits
 - A new label can't have a control or default-ignorable character, or equal another in Unicode's composed form (NFC). Labels that merely look alike, such as a Latin A and a Greek Α, are allowed. Saved games keep whatever labels they have.
+- A name can't be corrected after joining, even by an admin.
+- The standings show tutors the email addresses of students who have the same name. To compare names, any kind of space, tab or line break counts as a space, and other control and default-ignorable characters are left out. Repeated spaces then count as one, those at either end are ignored, and the rest is compared in composed form (NFC). Capitals matter, and letters that merely look alike differ.
 - Saved data may have someone who was promoted in the middle of a game. Their own account isn't told the opponent's target, and can't stop that game. But they can disable their opponent, and as an admin they can make another account a tutor. To rule that out, lower their role or stop the game.
 - On polygons that make only four targets, such as the Square, a rematch may repeat the earlier game's. Leaving those out would tell each student the other's.
 - Turning hints off only stops the page from showing them. They follow from the board and a student's own target, so a student could still work them out.

@@ -55,7 +55,7 @@ pub fn problem_with_label(label: Str) -> Text? {
   "“{spelled}” has an invisible character. Type it again."
 }
 
-fn is_invisible(char: Char) -> Bool {
+pub fn is_invisible(char: Char) -> Bool {
   unicode.category(char) is :control or unicode.is_default_ignorable(char)
 }
 

@@ -1,6 +1,8 @@
 // Adds up each student's finished games.
 import fields
+import unicode
 import ../../share/game_view { GameView }
+import ../../share/setting_out { is_invisible }
 import ../../src/people { Person }
 
 pub data Record {
@@ -44,11 +46,23 @@ pub fn with_addresses(records: [Record], everyone: [Person]) -> List<Record> {
   for person in everyone {
     if person.role is not :student and not listed.has(person.id) { continue }
     emails[person.id] = person.email
-    name_counts.get_or_insert(person.name, 0) += 1
+    name_counts.get_or_insert(as_seen(person.name), 0) += 1
   }
 
   records.map(record => {
-    is_shared = name_counts.get(record.name) is some(count) and count > 1
+    is_shared = name_counts.get(as_seen(record.name)) is some(count) and count > 1
     if is_shared { Record { ..record, email: emails.get(record.id) } } else { record }
   })
+}
+
+// Leaves out the differences between names that nobody can see. `unicode.name_key` would ignore
+// capitals too. Composing comes last, since an invisible character can part a letter from its
+// accent.
+fn as_seen(name: Str) -> Text {
+  var visible = ""
+  for char in name.chars {
+    if char.is_space() or not is_invisible(char) { visible.push_char(char) }
+  }
+
+  unicode.nfc(unicode.words(visible).join(" "))
 }
