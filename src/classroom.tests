@@ -3,8 +3,9 @@ import calls { ExportCall }
 import server/scenarios { TestClient }
 import ../share/board { Gluing, polygons_from, straight }
 import ../share/surface { Target }
+import ./account { signed_in }
 import ./moves
-import ./people { invited }
+import ./people { invited, joined_as }
 import ./setup { Assignment }
 
 // Tess is a tutor, and Ann and Bo are students.
@@ -21,6 +22,14 @@ pub fn Classroom.new() -> Classroom {
   ((tess, tess_id), (ann, ann_id), (bo, bo_id)) =
     (invited("Tess", :tutor), invited("Ann"), invited("Bo"))
   Classroom { tess, ann, bo, tess_id, ann_id, bo_id }
+}
+
+// The same three, under other names. Their addresses are still ann@, bo@ and tess@example.com.
+pub fn Classroom.named(anns: Str, bos: Str, tutors: Str = "Tess") -> Classroom {
+  ((tess, tess_id), (ann, ann_id), (bo, bo_id)) =
+    (joined_as(tutors, "tess"), joined_as(anns, "ann"), joined_as(bos, "bo"))
+  signed_in("admin").send(Server.people.set_role(tess_id, :tutor))
+  Classroom { tess: signed_in("tess"), ann, bo, tess_id, ann_id, bo_id }
 }
 
 // The call that sets up a game in which Ann moves first.

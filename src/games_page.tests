@@ -100,14 +100,13 @@ test "names that differ only in spaces, invisible characters or composition are 
   set_time_limit(2m)
   (one, other, are_namesakes) = copy similar_names[each(0..similar_names.size)]
   play(() => {
-    ((ann, ann_id), (bo, bo_id)) = (joined_as(one, "first"), joined_as(other, "second"))
-    room = Classroom { ..Classroom(), ann, ann_id, bo, bo_id }
+    room = Classroom.named(one, other)
     id = room.finished_square_game()
     shown = room.tess.open_tab("/").texts(css(".standings td .muted"))
-    expect shown == if are_namesakes { ["first@example.com", "second@example.com"] } else { [] }
+    expect shown == if are_namesakes { ["ann@example.com", "bo@example.com"] } else { [] }
     expect room.tess.send(Server.games.one(id)).players.map(it => it.name) == [one, other]
-    expect not room.ann.open_tab("/").received_text().contains("second@")
-    expect not room.bo.open_tab("/").received_text().contains("first@")
+    expect not room.ann.open_tab("/").received_text().contains("bo@")
+    expect not room.bo.open_tab("/").received_text().contains("ann@")
   })
 }
 

@@ -1,0 +1,70 @@
+// No name or label changes the order of the text around it.
+import test_tabs { BrowserTab, css }
+import server/scenarios
+import ../share/board { straight }
+import ../share/reading_order { reads }
+import ./classroom { Classroom }
+import ./games
+import ./main { play }
+import ./notes
+
+with scenarios, test_tabs
+
+const alef = "\u{5d0}"
+const bet = "\u{5d1}"
+const gimel = "\u{5d2}"
+const dalet = "\u{5d3}"
+
+fn read_all(tab: BrowserTab, selector: Str) -> List<Text> {
+  tab.texts(css(selector)).map(text => reads(text))
+}
+
+test "a name that has direction controls turns nothing backwards, and is saved as it was typed" {
+  name = each("Cy\u{202e}", "Cy\u{2069}\u{202e}", "Cy\u{2029}\u{202e}")
+  play(() => {
+    room = Classroom.named(name, "Ann")
+    id = room.finished_square_game()
+    room.ann.send(Server.notes.add(id, 1, "Hm"))
+    expect room.bo.send(Server.games.one(id)).players[0].name == name
+
+    tab = room.bo.open_tab("/games/{id}?move=1")
+    expect read_all(tab, "h1") == ["Cy won"]
+    expect read_all(tab, ".story")
+      == ["Move 1: Cy glued a to c, straight. Merges corners 1 = 4 and 2 = 3."]
+    expect read_all(tab, ".gluing") == ["Cy: a to c, straight", "Ann: b to d, straight"]
+    expect read_all(tab, ".note small") == ["Cy · now"]
+    expect read_all(room.tess.open_tab("/"), ".past td:nth-child(3n+1)") == ["Cy vs Ann", "Cy won"]
+  })
+}
+
+test "an Arabic name reads from right to left, and keeps its place before a number" {
+  play(() => {
+    room = Classroom.named("\u{644}\u{64a}\u{644}\u{649}", "Bo")
+    id = room.game("1 2 3 4")
+    room.make_moves(id, [straight(0, 2)])
+    expect read_all(room.bo.open_tab("/games/{id}"), ".gluing")
+      == ["\u{649}\u{644}\u{64a}\u{644}: 1 to 3, straight"]
+  })
+}
+
+test "words with Hebrew labels go clockwise from the left, in a game and in Practice" {
+  play(() => {
+    room = Classroom()
+    id = room.game("a {alef} {bet} d, 1 2 {gimel} {dalet}")
+    tab = room.tess.open_tab("/games/{id}")
+    expect read_all(tab, ".word") == ["a {alef} {bet} d", "1 2 {gimel} {dalet}"]
+
+    room.make_moves(id, [straight(1, 3), straight(6, 7)])
+    tab.reload()
+    check_hebrew_board(tab)
+    tab.click("Practice from here")
+    check_hebrew_board(tab)
+  })
+}
+
+fn check_hebrew_board(tab: BrowserTab) {
+  expect read_all(tab, ".word") == ["a {alef} {bet} {alef}⁻¹", "1 2 {gimel} {gimel}⁻¹"]
+  expect tab.texts(css(".piece .name")) == ["Cylinder", "Disc"]
+  partners = tab.bounding_boxes(css(".partner"))
+  for i, label in tab.bounding_boxes(css(".glued .label")) { expect partners[i].x > label.x + 5.0 }
+}
