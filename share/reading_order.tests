@@ -64,7 +64,7 @@ fn in_order(items: [Item], base: Kind) -> Text {
   for i, item in items {
     kind = if kinds[i] is :neutral { between(kinds[..i], kinds[i..], base) } else { kinds[i] }
     level = if kind is :right { 1 } else if kind is :left and base is :left { 0 } else { 2 }
-    placed.push((level, item.text))
+    placed.push((level, if level == 1 { mirrored(item.text) } else { item.text }))
   }
 
   for level in [2, 1] {
@@ -77,6 +77,14 @@ fn in_order(items: [Item], base: Kind) -> Text {
   }
 
   placed.map(it => copy it.1).join("")
+}
+
+table mirrored(text: Str) -> Text {
+  "(" => ")"
+  ")" => "("
+  "[" => "]"
+  "]" => "["
+  else => text
 }
 
 // Spaces and punctuation go the way of their neighbors, if those agree.

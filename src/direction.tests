@@ -1,5 +1,6 @@
 // No name or label changes the order of the text around it.
 import test_tabs { BrowserTab, css }
+import unicode
 import server/scenarios
 import ../share/board { straight }
 import ../share/reading_order { reads }
@@ -7,6 +8,7 @@ import ./classroom { Classroom }
 import ./games
 import ./main { play }
 import ./notes
+import ./tour
 
 with scenarios, test_tabs
 
@@ -67,4 +69,51 @@ fn check_hebrew_board(tab: BrowserTab) {
   expect tab.texts(css(".piece .name")) == ["Cylinder", "Disc"]
   partners = tab.bounding_boxes(css(".partner"))
   for i, label in tab.bounding_boxes(css(".glued .label")) { expect partners[i].x > label.x + 5.0 }
+}
+
+// The page's own words in a line, with @ for each name or label. Those have no Latin letter here.
+fn outline(line: Str) -> Text {
+  var kept = ""
+  for char in line.chars {
+    if unicode.is_default_ignorable(char) { continue }
+    if unicode.script(char) is not :hebrew | :arabic | :cyrillic {
+      kept.push_char(char)
+    } else if not kept.ends_with("@") {
+      kept.add("@")
+    }
+  }
+
+  kept
+}
+
+// This reads all that's on each screen, so it covers a sentence that's added later.
+test "on every screen, the page's own words keep their order around any name or label" {
+  set_time_limit(3m)
+  (anns, bos, tutors) = each(
+    ("\u{644}\u{64a}\u{644}\u{649}", "{dalet}{bet}", "{gimel}\u{661}"),
+    ("\u{42f}\u{202e}", "\u{2069}\u{202e}\u{42e}", "\u{42d}\u{2067}\u{202b}\u{200f}"),
+  )
+
+  play(() => {
+    labels: [Str] = [
+      alef,
+      bet,
+      gimel,
+      dalet,
+      "\u{628}",
+      "1",
+      "\u{62a}",
+      "\u{661}",
+      "\u{5d4}",
+      "2",
+      "\u{5d5}",
+      "3",
+    ]
+    tour.visit_all(Classroom.named(anns, bos, tutors), labels, 1280, tab => {
+      // An avatar's initials are in a box of their own.
+      for text in tab.texts(css("body :not(.avatar, .avatar *, :has(.avatar))")) + [tab.title()] {
+        expect outline(reads(text)) == outline(text)
+      }
+    })
+  })
 }

@@ -1,5 +1,6 @@
 import random
 import ../../share/board { Twist, board_from, reversed, straight }
+import ../../share/reading_order { reads }
 
 fn words(polygons: Str, gluings: [Gluing]) -> List<Text> {
   diagrams(board_from(polygons, gluings)).map(diagram => diagram.word())
@@ -47,6 +48,33 @@ test "whatever the labels, the words say just which edges are glued, and how" (s
     gluings.push(Gluing { first, second, twist: Twist.all[rng.below(2)] })
     expect gluings_in(words(polygons, gluings)) == gluings.sorted_by(gluing => gluing.first)
   }
+}
+
+// Each is a label, and how it reads by itself. Only an old game can have the last two.
+const mixed_labels: List<(Text, Text)> = [
+  ("a", "a"),
+  ("1", "1"),
+  ("+", "+"),
+  ("\u{5d0}", "\u{5d0}"),
+  ("\u{5d1}\u{5d2}", "\u{5d2}\u{5d1}"),
+  ("\u{5d3}2", "2\u{5d3}"),
+  ("\u{628}", "\u{628}"),
+  ("\u{1e900}", "\u{1e900}"),
+  ("b\u{202e}", "b"),
+  ("\u{2069}c\u{2067}", "c"),
+]
+
+test "whatever their script, labels are drawn clockwise from the left, each before its ⁻¹" (
+  seed: u32,
+) {
+  var rng = random.new(seed), labels = copy mixed_labels
+  rng.shuffle(edit labels)
+  (first, second) = (rng.below(5), 5 + rng.below(5))
+  var drawn = labels.map(label => copy label.1)
+  drawn[second] = "{drawn[first]}⁻¹"
+  [word] = words(labels.map(label => copy label.0).join(" "), [straight(first, second)])
+    else panic("there's one polygon")
+  expect reads(word) == drawn.join(" ")
 }
 
 test "corners that meet across two polygons share a number" {
