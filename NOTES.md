@@ -26,7 +26,7 @@
 - Nobody writes or alters a note as someone else.
 - A note that someone hasn't added yet is never shown to anyone else.
 - A note is removed only by its author or, if its author played in that game, by a tutor who didn't.
-- Every saved game and note still opens, unchanged.
+- Every saved name, label, game and note still opens, unchanged.
 
 ### The game
 - Each edge is glued at most once, and never to itself.
@@ -39,6 +39,11 @@
 - A point is given only for a connected piece with no free edges that is the student's target, and
   every such piece gives one.
 - How the polygons are labeled makes no difference to what a piece is, or to the points.
+
+### Names and labels
+- No name or label covers, hides or reorders the text around it.
+- Whatever the script, a polygon's word follows its edges clockwise from left to right. Each ⁻¹ is on
+  the right of its label, and so is a glued edge's partner.
 
 ### Rematches
 - A rematch has the earlier game's polygons, students and Hints switch, and the other student moves
@@ -118,6 +123,9 @@
   a reload, until its author adds it, discards it or signs out. It may go when their session ends.
 - Authors can remove their own notes for as long as they can see the game. So a tutor who's been made
   a student can't, and nor can anyone else.
+- A name is drawn without its control characters and direction marks, and so is an old game's label.
+  Each runs the way that its first letter does, so an Arabic or Hebrew one reads from right to left.
+  A line that labels are typed into is left as the browser draws it.
 - Names may repeat. So each note has a badge, apart from its author's name and its text. It says
   "Student" if the author played in that game, and otherwise "Tutor", whatever their role is today.
 - In the tutors' standings, students who have the same name, as README.md explains, are each shown

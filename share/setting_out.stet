@@ -1,6 +1,7 @@
 // What a tutor may set out. The page asks as they type, and the server asks again.
 import unicode
 import ./board { Polygon, count_edges, max_polygons }
+import ./isolation { isolated }
 import ./surface { Target }
 
 // Why a game can't be played on these polygons, or none if it can.
@@ -27,7 +28,7 @@ pub fn problem_with(polygons: [Polygon]) -> Text? {
       if problem_with_label(label) is some(problem) { return problem }
       composed = unicode.nfc(label)
       if seen.has(composed) {
-        return "Two edges are labeled {label}. Give each edge its own label."
+        return "Two edges are labeled {isolated(label)}. Give each edge its own label."
       }
 
       seen.add(composed)
@@ -52,7 +53,7 @@ pub fn problem_with_label(label: Str) -> Text? {
     spelled.add(if is_invisible(char) { "[U+{Int(char).hex(4).upper_ascii()}]" } else { "{char}" })
   }
 
-  "“{spelled}” has an invisible character. Type it again."
+  "“{isolated(spelled)}” has an invisible character. Type it again."
 }
 
 pub fn is_invisible(char: Char) -> Bool {

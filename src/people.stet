@@ -8,6 +8,7 @@ import calls
 import server/backend { After, Staff, Tx }
 import server/members
 import server/password_reset
+import ../share/isolation { isolated }
 import ./access
 import ./account
 import ./account { UserName }
@@ -95,7 +96,7 @@ fn give_role(staff: Staff, db: State, edit tx: Tx, id: Str, role: Role) {
   // their opponent.
   is_promotion = tx.members.get(id) is some(member) and role.rank() > member.role
   if is_promotion and access.has_game_on(db, id) {
-    name = account.name_of(db.names, id)
+    name = isolated(account.name_of(db.names, id))
     fail calls.invalid("{name} can't be promoted yet. Their games must finish or be stopped first.")
   }
 

@@ -1,5 +1,6 @@
 // Draws a board's polygons, and lets someone pick their free edges.
 import ../../share/board { Board }
+import ../../share/isolation { isolated }
 import ./diagram { MarkedEdge, diagrams, move_hue, piece_hue }
 import ./geometry { Side }
 
@@ -77,8 +78,8 @@ view EdgeView(
       class.long={edge.label.char_count() > 1}
       transform="translate({side.label.text()})"
     >
-      {edge.label}
-      if edge.seam is some(seam) { <tspan class="partner" dy="4">{seam.partner}</tspan> }
+      {isolated(edge.label)}
+      if edge.seam is some(seam) { <tspan class="partner" dy="4">{isolated(seam.partner)}</tspan> }
     </text>
     if edge.seam is some(seam) {
       heading = (side.heading + if seam.is_backward { 180.0 } else { 0.0 }).floor_mod(360.0)

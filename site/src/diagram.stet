@@ -1,5 +1,6 @@
 // What to write on a board's polygons: their names, their arrows and their corners' numbers.
 import ../../share/board { Board, Gluing }
+import ../../share/isolation { isolated }
 import ../../share/surface { Surface }
 import ../../share/topology { Piece, Topology }
 
@@ -55,7 +56,7 @@ pub fn labels_of(board: Board) -> List<Text> {
 pub fn Diagram.word(self) -> Text { @edges.map(edge => edge.letter()).join(" ") }
 
 fn MarkedEdge.letter(self) -> Text {
-  letter = as_letter(@seam?.letter else @label)
+  letter = as_letter(isolated(@seam?.letter else @label))
   if @seam?.is_backward == true { "{letter}⁻¹" } else { letter }
 }
 

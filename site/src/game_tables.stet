@@ -3,6 +3,7 @@ import fields
 import extra/data_table { DataTable, column }
 import widgets/relative_time { RelativeTime }
 import ../../share/game_view { GameView }
+import ../../share/isolation { isolated }
 import ../../src/people
 import ./records { Record, with_addresses }
 import ./scoreboard { headline, pairing }
@@ -60,9 +61,11 @@ pub view Standings(records: List<Record>) {
 
   <DataTable table={@table} label="Standings">
     view cell(record, field) {
-      "{@table.cell_text(record, field)}"
-      if field == "name" and record.email is some(email) {
-        <div class="muted">{email}</div>
+      if field == "name" {
+        {isolated(record.name)}
+        if record.email is some(email) { <div class="muted">{email}</div> }
+      } else {
+        "{@table.cell_text(record, field)}"
       }
     }
   </DataTable>

@@ -3,6 +3,7 @@ import icons { Icon }
 import ../../share/board { Board }
 import ../../share/forecasts { Forecast }
 import ../../share/game_view { Player }
+import ../../share/isolation { isolated }
 import ../../share/review { Review }
 import ./diagram { move_hue }
 import ./layout { IconButton }
@@ -65,7 +66,7 @@ pub view ForecastLine(forecast: Forecast?, players: [Player]) {
     <strong>
       match forecast {
         some(:win(seat)) if players[seat].is_me => "You win"
-        some(:win(seat)) => "{players[seat].name} wins"
+        some(:win(seat)) => "{isolated(players[seat].name)} wins"
         some(:draw) => "A draw"
         none => "Too early to tell"
       }
@@ -114,7 +115,7 @@ pub view MoveList(
 }
 
 fn whose(player: Player) -> Text {
-  if player.is_me { "your" } else { "{player.name}'s" }
+  if player.is_me { "your" } else { "{isolated(player.name)}'s" }
 }
 
-fn mover(step: Step, players: [Player]) -> Text { players[(step.number - 1) % 2].name }
+fn mover(step: Step, players: [Player]) -> Text { isolated(players[(step.number - 1) % 2].name) }

@@ -1,6 +1,7 @@
 // A board, the controls for making a move on it, and its pieces. A game and practice both use this.
 import ../../share/board { Board, Gluing, Twist }
 import ../../share/game_view { Player }
+import ../../share/isolation { isolated }
 import ../../share/reach
 import ../../share/surface { Target }
 import ../../share/topology
@@ -70,7 +71,7 @@ pub view Workbench(
                 clear()
               }
             >
-              "Glue {labels[gluing.first]} to {labels[gluing.second]}"
+              "Glue {isolated(labels[gluing.first])} to {isolated(labels[gluing.second])}"
             </button>
             <button class="ghost" on.click={clear()}>"Clear"</button>
             if movers_target is some(target) and reach.loses(board, @shown, target) {
@@ -79,7 +80,7 @@ pub view Workbench(
               </p>
             }
           } else if @picked is [first] {
-            <p role="status">"Now pick the edge to glue to {labels_of(board)[first]}."</p>
+            <p role="status">"Now pick the edge to glue to {isolated(labels_of(board)[first])}."</p>
           } else {
             <p role="status">"Pick two free edges. You'll see the result before you glue them."</p>
           }

@@ -1,0 +1,30 @@
+// People choose names and labels, so one may hold anything. Pass each through here as it's put on
+// the page, or into a message. An ordinary left-to-right one comes back unchanged.
+//
+// This is done in the text, since <bdi> can't go in a title or a dialog's question, and since a
+// name can break out of one with U+2069 or U+2029.
+import unicode
+
+// The text in a form that can't reorder what's around it.
+pub fn isolated(text: Str) -> Text {
+  var kept = ""
+  for char in text.chars {
+    if not may_steer(char) { kept.push_char(char) } else if char.is_space() { kept.add(" ") }
+  }
+
+  plain = unicode.trim(kept)
+  if plain.chars.any(is_in_right_to_left_block) { "\u{2068}{plain}\u{2069}" } else { plain }
+}
+
+// These set the direction, or may end the paragraph, and any isolate with it.
+fn may_steer(char: Char) -> Bool {
+  unicode.category(char) is :control
+    or char is '\u{61c}' | '\u{200e}' | '\u{200f}' | '\u{2028}'..='\u{202e}'
+      | '\u{2066}'..='\u{2069}'
+}
+
+// Unicode keeps these blocks for right-to-left scripts, including those that it has yet to add.
+fn is_in_right_to_left_block(char: Char) -> Bool {
+  char is '\u{590}'..='\u{8ff}' | '\u{fb1d}'..='\u{fdff}' | '\u{fe70}'..='\u{fefc}'
+    | '\u{10800}'..='\u{10fff}' | '\u{1e800}'..='\u{1efff}'
+}

@@ -1,0 +1,44 @@
+import ./reading_order { reads }
+
+fn chars_with(property: Str) -> List<Char> {
+  ranges = unicode.property_ranges(property) else panic("no such property")
+  ranges.chunks(2).list().flat_map(range => {
+    List.filled_by(
+      range[1] - range[0] + 1,
+      i => Char.of(range[0] + i) else panic("not a character"),
+    )
+  })
+}
+
+test "no control, direction mark or line break gets through" {
+  for char in chars_with(each("Bidi_Control", "Cc", "Zl", "Zp")) {
+    expect isolated("{char}Cy{char}") == "Cy"
+    expect isolated("Cy{char}Lee") == if char.is_space() { "Cy Lee" } else { "CyLee" }
+    expect reads("{isolated("{char}\u{5d0}\u{5d1}{char}")}: 1 to 3") == "\u{5d1}\u{5d0}: 1 to 3"
+  }
+}
+
+test "each letter and digit of a right-to-left script is isolated" {
+  for char in chars_with(
+    each("Hebrew", "Arabic", "Syriac", "Thaana", "Nko", "Adlam", "Phoenician")
+  ) {
+    if unicode.is_letter(char) or unicode.is_digit(char) {
+      expect isolated("a{char}") == "\u{2068}a{char}\u{2069}"
+    }
+  }
+}
+
+test "an ordinary name is unchanged, with its accents and joiners" {
+  name = each(
+    "Ann Lee",
+    "O'Neil (2)",
+    "Nguye\u{302}\u{303}n",
+    "山田\u{3000}太郎",
+    "👩\u{200d}🔬",
+    "น้ำผึ้ง",
+  )
+  expect isolated(name) == name
+}
+
+// Persian spelling needs its non-joiners.
+expect isolated("\u{647}\u{200c}\u{627}") == "\u{2068}\u{647}\u{200c}\u{627}\u{2069}"
