@@ -1,18 +1,20 @@
 // A visit to every place where the page shows a name or a label.
 import test_tabs { BrowserTab, css }
 import server/scenarios { wait }
-import ../share/board { straight }
+import ../share/board { Gluing, straight }
 import ./account { signed_in }
 import ./classroom { Classroom }
 import ./moves
 import ./notes
 
+// On three squares, these make three spheres, and the second is a mistake.
+pub const gluings: List<Gluing> = [straight(0, 1), straight(4, 5), straight(2, 3), straight(8, 9), straight(6, 7), straight(10, 11)]
+
 // Plays a game on three squares with these twelve labels, which the first student wins 3–0, and
 // calls `look` at each stop. The tabs are `width` wide.
 pub fn visit_all(room: Classroom, labels: [Str], width: Int, look: fn(BrowserTab)) {
   id = room.game(labels.chunks(4).map(square => square.join(" ")).join(","), :sphere, :torus)
-  moves = [(0, 1), (4, 5), (2, 3), (8, 9), (6, 7), (10, 11)].map(it => straight(it.0, it.1))
-  room.make_moves(id, moves[..4])
+  room.make_moves(id, gluings[..4])
   tabs = [copy room.ann, copy room.bo, copy room.tess, signed_in("admin")].map(it => it.open_tab("/"))
   [ann, bo, tess, admin] = tabs else never
   for tab in tabs { tab.resize(width, 800) }
@@ -38,8 +40,8 @@ pub fn visit_all(room: Classroom, labels: [Str], width: Int, look: fn(BrowserTab
   expect admin.screen().contains("can't be promoted yet")
   look(admin)
 
-  room.ann.send(Server.moves.glue(id, 4, moves[4]))
-  room.bo.send(Server.moves.glue(id, 5, moves[5]))
+  room.ann.send(Server.moves.glue(id, 4, gluings[4]))
+  room.bo.send(Server.moves.glue(id, 5, gluings[5]))
   for author in [copy room.ann, copy room.bo] { author.send(Server.notes.add(id, 2, "Hm")) }
 
   for address in ["/", "/people", "/games/{id}"] {

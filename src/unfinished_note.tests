@@ -1,7 +1,6 @@
 // A note that has been typed, but not added yet.
 import test_tabs { BrowserTab, css }
 import server/scenarios { wait }
-import ../share/board { straight }
 import ./account { sign_in_by_form, signed_in }
 import ./classroom { Classroom }
 import ./game_page { await_headline }
@@ -9,6 +8,7 @@ import ./main { play }
 import ./notes
 import ./people
 import ./rematch { game_count, three_squares }
+import ./tour
 
 with scenarios, test_tabs
 
@@ -17,10 +17,7 @@ const unfinished = "Bo, reversing c and d here would have held the draw."
 // Returns the id of a game that Ann won, and a tab in which Tess has begun a note on its move 2.
 fn begin_note(room: Classroom) -> (Text, BrowserTab) {
   id = room.game(three_squares, :sphere, :torus)
-  room.make_moves(
-    id,
-    [(0, 1), (4, 5), (2, 3), (8, 9), (6, 7), (10, 11)].map(it => straight(it.0, it.1)),
-  )
+  room.make_moves(id, tour.gluings)
   tab = room.tess.open_tab("/games/{id}?move=2")
   tab.type("Your note", unfinished)
   (id, tab)

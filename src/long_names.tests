@@ -1,0 +1,63 @@
+// However long a name is, nothing overlaps or runs off the screen. These run in Chromium.
+import test_tabs { BoundingBox, BrowserTab, css }
+import server/scenarios
+import ./classroom { Classroom }
+import ./main { play }
+import ./rematch { three_squares }
+import ./tour
+
+with scenarios, test_tabs
+
+const widest: Text = "W".repeat(100)
+const wordy = "Maria del Carmen Josefina de la Santa Cruz Fernandez de Cordoba y Alvarez de Toledo of the West Hill"
+
+expect wordy.size == 100
+
+fn is_inside(inner: BoundingBox, outer: BoundingBox) -> Bool {
+  inner.x >= outer.x - 0.5
+    and inner.y >= outer.y - 0.5
+    and inner.x + inner.width <= outer.x + outer.width + 0.5
+    and inner.y + inner.height <= outer.y + outer.height + 0.5
+}
+
+// The parts of each of these are inside it, and don't overlap.
+fn check_each(tab: BrowserTab, whole: Str, parts: Str) {
+  for i, outer in tab.bounding_boxes(css(whole)) {
+    boxes = tab.bounding_boxes(css("{whole}:nth-of-type({i + 1}) :is({parts})"))
+    for j, box in boxes {
+      expect is_inside(box, outer) and not boxes[..j].any(other => other.overlaps(box))
+    }
+  }
+}
+
+test "each move and each piece keeps its words and badges to itself" {
+  set_time_limit(2m)
+  (first, second) = each((Text("Alexandra Richardson"), Text("Bo")), (copy widest, Text(wordy)))
+  play(() => {
+    room = Classroom.named(first, second)
+    id = room.game(three_squares, :sphere, :torus)
+    room.make_moves(id, tour.gluings)
+    tab = room.tess.open_tab("/games/{id}")
+    for (width, columns) in [(1280, 2), (390, 1)] {
+      tab.resize(width, 800)
+      check_each(tab, ".moves li", ".seam, .words, .badge, .better")
+      check_each(tab, ".piece", "h3, .sum, .badge")
+      expect not tab.overflows_horizontally(css("html"))
+
+      numbers = tab.bounding_boxes(css(".seam"))
+      for i, number in numbers {
+        expect number.x >= 0.0 and number.x == numbers[i % columns].x
+      }
+
+      expect tab.texts(css("h1")) == ["{first} won"]
+      expect tab.texts(css(".who strong")) == [copy first, copy second]
+      expect tab.texts(css(".gluing"))[..2]
+        == ["{first}: a to b, straight", "{second}: e to f, straight"]
+      expect tab.texts(css(".moves li:is(:nth-of-type(3), :nth-of-type(n+5)) .success"))
+        == List.filled(3, Text("Point for {first}"))
+      expect tab.texts(css(".moves li:nth-of-type(2) .marks > *"))
+        == ["Mistake", "Better: c to d, reversed", "Try it"]
+      expect tab.has_text(css(".moves li:nth-of-type(4)"), "Loses {second}'s target")
+    }
+  })
+}
