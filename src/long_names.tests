@@ -61,3 +61,24 @@ test "each move and each piece keeps its words and badges to itself" {
     }
   })
 }
+
+// Every element but those that scroll their contents, are drawings, or are only for a screen
+// reader.
+const laid_out =
+  "body :not(svg, svg *, input, textarea, .sr-only, .sr-only *, :has(> table), table *)"
+
+// This measures all that's on each screen, so it covers a part that's added later.
+test "on every screen, nothing is wider than its box or off the side" {
+  set_time_limit(3m)
+  (width, (first, second)) =
+    (each(1280, 390), each((copy widest, Text(wordy)), (Text(wordy), copy widest)))
+  play(() => {
+    labels = "a b c d e f g h i j k l".words().list()
+    tour.visit_all(Classroom.named(first, second, first), labels, width, tab => {
+      expect not tab.overflows_horizontally(css("html, {laid_out}"))
+      for box in tab.bounding_boxes(css(laid_out)) {
+        expect box.x >= 0.0 and box.x + box.width <= F64(width)
+      }
+    })
+  })
+}
