@@ -123,6 +123,7 @@
   a reload, until its author adds it, discards it or signs out. It may go when their session ends.
 - Authors can remove their own notes for as long as they can see the game. So a tutor who's been made
   a student can't, and nor can anyone else.
+- A long name wraps wherever it's shown, except in the top bar, where it's cut short with "…".
 - A name is drawn without its control characters and direction marks, and so is an old game's label.
   Each runs the way that its first letter does, so an Arabic or Hebrew one reads from right to left.
   A line that labels are typed into is left as the browser draws it.

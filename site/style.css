@@ -10,7 +10,16 @@
   --radius: 0.7rem;
 }
 
+/* A name may be one word of 100 letters. It wraps, so that the words around it can still be read. */
+body { overflow-wrap: anywhere }
+.shell > header { overflow-wrap: normal }
+.badge { max-width: 100%; white-space: normal }
+.has-names, [role=option] { white-space: normal; overflow-wrap: anywhere }
+td.has-names { min-width: 8rem }
+[role=option] { padding-block: 0.25rem }
+
 .account { color: inherit; text-decoration: none }
+.account .wide-only { max-width: 12rem; overflow: hidden; text-overflow: ellipsis; white-space: nowrap }
 
 .sign-in { width: 100%; max-width: 24rem; margin-inline: auto }
 .signed-out { visibility: hidden }

@@ -62,10 +62,12 @@ test "each move and each piece keeps its words and badges to itself" {
   })
 }
 
-// Every element but those that scroll their contents, are drawings, or are only for a screen
-// reader.
-const laid_out =
-  "body :not(svg, svg *, input, textarea, .sr-only, .sr-only *, :has(> table), table *)"
+// These scroll, are drawings, are cut short, or are only for a screen reader. A table's frame is
+// wider than its section by design.
+const exempt = "svg, svg *, input, textarea, option, .account span, .sr-only, .sr-only *, section:has(table), section:has(table) *"
+
+const laid_out: Text =
+  ":is(.shell *, dialog, dialog *, [role=tooltip], [role=alert]):not({exempt}), td"
 
 // This measures all that's on each screen, so it covers a part that's added later.
 test "on every screen, nothing is wider than its box or off the side" {

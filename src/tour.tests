@@ -49,10 +49,16 @@ pub fn visit_all(room: Classroom, labels: [Str], width: Int, look: fn(BrowserTab
     look(tess)
   }
 
-  tess.hover(css(".note:first-of-type button.icon"))
-  wait(2s)
+  // A tooltip goes if the page scrolls, so the page is scrolled first.
+  remove = css(".note:first-of-type button.icon")
+  for target in [copy remove, css(".note:first-of-type p"), copy remove] {
+    tess.hover(target)
+    wait(2s)
+  }
+
+  expect tess.count(css("[role=tooltip]")) == 1
   look(tess)
-  tess.click(css(".note:first-of-type button.icon"))
+  tess.click(remove)
   look(tess)
 
   tess.visit("/games/new")

@@ -72,7 +72,7 @@ view NoteRow(game_id: Str, note: NoteView, is_current: Bool, on.go) {
     </div>
     <div class="written">
       <p>{note.text}</p>
-      <small>"{isolated(note.author)} · " <RelativeTime at={note.written_at} is_past={true}/></small>
+      <small class="has-names">"{isolated(note.author)} · " <RelativeTime at={note.written_at} is_past={true}/></small>
     </div>
     if note.may_remove {
       <IconButton label={@removal} on.click={await remove()}>

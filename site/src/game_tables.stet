@@ -27,10 +27,10 @@ fn GameRow.new(game: GameView) -> GameRow {
 pub view PastGames(games: [GameView]) {
   live rows = games.map(game => GameRow(game))
   live columns = [
-    column("students", "Students"),
+    column("students", "Students", cell_class: "has-names"),
     column("targets", "Targets"),
     column("score", "Score", sortable: false),
-    column("outcome", "Result"),
+    column("outcome", "Result", cell_class: "has-names"),
     column("ended", "Ended", searchable: false),
   ]
   live table = data_table.table(@rows, row => row.id, @columns)
@@ -51,7 +51,7 @@ pub view Standings(records: List<Record>) {
   live everyone = Server.people.list()
   live rows = @everyone.map(found => with_addresses(records, found))
   live columns = [
-    column("name", "Student", also_shows: ["email"]),
+    column("name", "Student", cell_class: "has-names", also_shows: ["email"]),
     column("won", "Won", numeric: true),
     column("drawn", "Drawn", numeric: true),
     column("lost", "Lost", numeric: true),

@@ -9,11 +9,9 @@
   background: var(--card);
   color: inherit;
   text-decoration: none;
-  overflow-wrap: anywhere;
 }
 .game:hover, .game.my-turn { border-color: var(--primary-text) }
 .game.my-turn { box-shadow: 0 0 0 1px var(--primary-text) }
 .heading { display: flex; flex-wrap: wrap; align-items: center; justify-content: space-between; gap: 0.25rem 0.5rem }
-.badge { white-space: normal }
 .empty { --sketch-width: 7rem }
 .empty .row { margin-top: 0.75rem }

@@ -23,4 +23,3 @@ h3, p { margin: 0 }
 .sum { font-size: 0.85rem; color: var(--muted-foreground) }
 .sum strong { color: var(--foreground) }
 .badges { display: flex; flex-wrap: wrap; gap: 0.25rem }
-.badge { white-space: normal }

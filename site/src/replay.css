@@ -1,18 +1,19 @@
 .replay { outline: none }
 .bar { display: flex; align-items: center; gap: 0.25rem }
 .bar input { flex: 1; min-width: 0; max-width: none }
-.story { max-width: none; min-height: 2lh; margin: 0.25rem 0 0; text-align: center; overflow-wrap: anywhere }
-.forecast { max-width: none; margin: 0; text-align: center; overflow-wrap: anywhere }
+.story { max-width: none; min-height: 2lh; margin: 0.25rem 0 0; text-align: center }
+.forecast { max-width: none; margin: 0; text-align: center }
 
 .moves { display: grid; grid-template-columns: repeat(auto-fill, minmax(min(20rem, 100%), 1fr)); gap: 0 0.5rem; margin: 0; padding: 0; list-style: none }
 .moves li { margin: 0 }
 .move { display: flex; align-items: center; gap: 0.7rem; width: 100%; padding: 0.35rem 0.6rem; border-radius: var(--radius) }
 .move:hover, .move[aria-current] { background: var(--muted) }
-.words { display: grid; flex: 1 0 50%; line-height: 1.3; overflow-wrap: anywhere }
+/* A point's badge goes under the words if there's no room beside them. */
+.outcome { display: flex; flex: 1; flex-wrap: wrap; align-items: center; justify-content: space-between; gap: 0.2rem 0.7rem }
+.words { display: grid; line-height: 1.3 }
 .words small { color: var(--muted-foreground) }
-.marks { display: flex; flex-wrap: wrap; align-items: center; gap: 0.2rem 0.4rem; padding-inline: 2.9rem 0.6rem; overflow-wrap: anywhere }
+.marks { display: flex; flex-wrap: wrap; align-items: center; gap: 0.2rem 0.4rem; padding-inline: 2.9rem 0.6rem }
 .marks:has(*) { padding-block: 0.15rem 0.4rem }
-.marks .badge { white-space: normal }
 .better { font-size: 0.85rem }
 .seam {
   display: grid;

@@ -91,11 +91,13 @@ pub view MoveList(
           on.click={on.go(step.number)}
         >
           <span class="seam" style.--hue={move_hue(step.number)}>"{step.number}"</span>
-          <span class="words">
-            <span class="gluing">"{mover(step, players)}: {step.gluing}"</span>
-            <small>{step.piece.name()}</small>
+          <span class="outcome">
+            <span class="words">
+              <span class="gluing">"{mover(step, players)}: {step.gluing}"</span>
+              <small>{step.piece.name()}</small>
+            </span>
+            <PointBadges piece={step.piece} players={players}/>
           </span>
-          <PointBadges piece={step.piece} players={players}/>
         </button>
         <div class="marks">
           for seat in step.lost {

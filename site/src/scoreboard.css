@@ -13,7 +13,7 @@
 .player.winner { background: color-mix(in oklab, var(--primary) 8%, var(--card)) }
 .who, .aim { display: flex; align-items: center; gap: 0.7rem }
 .who div, .aim div { display: grid; line-height: 1.35 }
-.who { margin: 0; overflow-wrap: anywhere }
+.who { margin: 0 }
 /* There's always room for the reach, so the replay buttons stay put when it goes at the end. */
 .aim { flex: none; min-height: 3.8rem; text-align: end }
 small { color: var(--muted-foreground) }
