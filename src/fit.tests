@@ -68,6 +68,21 @@ test "the replay buttons stay put between the last two positions" {
   })
 }
 
+test "the widest labels keep clear of the next polygon's" {
+  set_time_limit(2m)
+  play(() => {
+    room = Classroom()
+    decagons = ["WW", "MM", "WM"].map(start => {
+      List.filled_by(10, i => "{start}{Char("WMNHOQGDUK"[i])}").join(" ")
+    })
+
+    id = room.game(decagons.join(","))
+    room.make_moves(id, List.filled_by(15, move => straight(2 * move, 2 * move + 1)))
+    labels = open_on_laptop(room.ann, "/games/{id}").bounding_boxes(css(".label"))
+    for i, label in labels { expect not labels[..i].any(other => other.overlaps(label)) }
+  })
+}
+
 test "six decagons' words stand well apart" {
   set_time_limit(2m)
   play(() => {

@@ -1,7 +1,9 @@
 // However long a name is, nothing overlaps or runs off the screen. These run in Chromium.
 import test_tabs { BoundingBox, BrowserTab, css }
+import unicode
 import server/scenarios
 import ./classroom { Classroom }
+import ./games
 import ./main { play }
 import ./rematch { three_squares }
 import ./tour
@@ -82,5 +84,34 @@ test "on every screen, nothing is wider than its box or off the side" {
         expect box.x >= 0.0 and box.x + box.width <= F64(width)
       }
     })
+  })
+}
+
+// An accent is drawn outside its element's box, where it can't be measured. So this reads the text.
+test "on every screen, each accent is on a letter of its own name or label, and in no tall pile" {
+  set_time_limit(3m)
+  play(() => {
+    (pile, spaced_pile) = ("A{"\u{30a}".repeat(99)}", "\u{336}B{"\u{30a}\u{200d}".repeat(49)}")
+    labels = "\u{336} b c d e f \u{338} h i j k l".words().list()
+    room = Classroom.named(pile, spaced_pile, pile)
+    tour.visit_all(room, labels, 1280, tab => {
+      // The scoreboard gives a name in full, and clips it.
+      for text in tab.texts(
+        css("body :not(.who strong, :has(.who), .who div, .avatar, .avatar *)")
+      ) {
+        var base = ' ', marks = 0
+        for char in text.chars {
+          if unicode.mark_category(char) is not none {
+            marks += 1
+            expect marks <= 3 and base is 'A' | 'B' | '◌'
+          } else if char != '\u{200d}' {
+            (base, marks) = (char, 0)
+          }
+        }
+      }
+    })
+
+    game = room.tess.send(Server.games.list())[0]
+    expect room.tess.open_tab("/games/{game.id}").texts(css(".who strong"))[0] == pile
   })
 }
