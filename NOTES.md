@@ -127,6 +127,8 @@
 - A name is drawn without its control characters and direction marks, and so is an old game's label.
   Each runs the way that its first letter does, so an Arabic or Hebrew one reads from right to left.
   A line that labels are typed into is left as the browser draws it.
+- At most three accents are drawn on one letter, except in the scoreboard, which clips them. A name or
+  a label that begins with an accent is drawn with ◌ under it.
 - Names may repeat. So each note has a badge, apart from its author's name and its text. It says
   "Student" if the author played in that game, and otherwise "Tutor", whatever their role is today.
 - In the tutors' standings, students who have the same name, as README.md explains, are each shown

@@ -5,16 +5,56 @@
 // name can break out of one with U+2069 or U+2029.
 import unicode
 
-// The text in a form that can't reorder what's around it.
-pub fn isolated(text: Str) -> Text {
+// Vietnamese, Hebrew and Thai need no more on a letter, and a taller pile covers the next line.
+const max_marks = 3
+
+// The text in a form that can't reorder or cover what's around it.
+pub fn isolated(text: Str) -> Text { isolated_in_full(without_piles(text)) }
+
+// The same with all its marks, for a box that clips them.
+pub fn isolated_in_full(text: Str) -> Text {
+  plain = based(unicode.trim(without_steering(text)))
+  if plain.chars.any(is_in_right_to_left_block) { "\u{2068}{plain}\u{2069}" } else { plain }
+}
+
+fn without_steering(text: Str) -> Text {
   var kept = ""
   for char in text.chars {
     if not may_steer(char) { kept.push_char(char) } else if char.is_space() { kept.add(" ") }
   }
 
-  plain = unicode.trim(kept)
-  if plain.chars.any(is_in_right_to_left_block) { "\u{2068}{plain}\u{2069}" } else { plain }
+  kept
 }
+
+fn without_piles(text: Str) -> Text {
+  var kept = "", marks = 0
+  for char in text.chars {
+    if is_drawn(char) {
+      marks = if is_mark(char) { marks + 1 } else { 0 }
+    }
+
+    if marks <= max_marks { kept.push_char(char) }
+  }
+
+  kept
+}
+
+// A mark that has no letter of its own would be drawn over whatever comes before it.
+fn based(text: Str) -> Text {
+  for char in text.chars {
+    if is_drawn(char) {
+      return if is_mark(char) { "◌{text}" } else { text }
+    }
+  }
+
+  text
+}
+
+fn is_drawn(char: Char) -> Bool {
+  not may_steer(char) and not unicode.is_default_ignorable(char)
+}
+
+fn is_mark(char: Char) -> Bool { unicode.category(char) is :nonspacing_mark | :enclosing_mark }
 
 // These set the direction, or may end the paragraph, and any isolate with it.
 fn may_steer(char: Char) -> Bool {

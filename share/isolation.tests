@@ -42,3 +42,11 @@ test "an ordinary name is unchanged, with its accents and joiners" {
 
 // Persian spelling needs its non-joiners.
 expect isolated("\u{647}\u{200c}\u{627}") == "\u{2068}\u{647}\u{200c}\u{627}\u{2069}"
+
+test "a pile of marks is cut to three, whatever is hidden between them" {
+  (ring, hidden) = ("\u{30a}", each("", "\u{202e}", "\u{1}", "\u{200d}", "\u{34f}"))
+  shown = isolated("A{"{ring}{hidden}".repeat(40)} B{ring}")
+  expect shown.replace("\u{200d}", "").replace("\u{34f}", "") == "A{ring.repeat(3)} B{ring}"
+}
+
+expect isolated(" \u{200b}\u{336}a") == "◌\u{200b}\u{336}a"

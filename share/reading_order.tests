@@ -80,10 +80,10 @@ fn in_order(items: [Item], base: Kind) -> Text {
 }
 
 table mirrored(text: Str) -> Text {
-  "(" => ")"
-  ")" => "("
-  "[" => "]"
-  "]" => "["
+  "("  => ")"
+  ")"  => "("
+  "["  => "]"
+  "]"  => "["
   else => text
 }
 

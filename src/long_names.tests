@@ -95,10 +95,8 @@ test "on every screen, each accent is on a letter of its own name or label, and 
     labels = "\u{336} b c d e f \u{338} h i j k l".words().list()
     room = Classroom.named(pile, spaced_pile, pile)
     tour.visit_all(room, labels, 1280, tab => {
-      // The scoreboard gives a name in full, and clips it.
-      for text in tab.texts(
-        css("body :not(.who strong, :has(.who), .who div, .avatar, .avatar *)")
-      ) {
+      // The scoreboard clips a name, and an avatar has just its initials, in a box of their own.
+      for text in tab.texts(css("body :not(.who *, .avatar, .avatar *, :has(.avatar))")) {
         var base = ' ', marks = 0
         for char in text.chars {
           if unicode.mark_category(char) is not none {

@@ -8,14 +8,17 @@ import ./moves
 import ./notes
 
 // On three squares, these make three spheres, and the second is a mistake.
-pub const gluings: List<Gluing> = [straight(0, 1), straight(4, 5), straight(2, 3), straight(8, 9), straight(6, 7), straight(10, 11)]
+pub const gluings: List<Gluing> = [
+  straight(0, 1), straight(4, 5), straight(2, 3), straight(8, 9), straight(6, 7), straight(10, 11),
+]
 
 // Plays a game on three squares with these twelve labels, which the first student wins 3–0, and
 // calls `look` at each stop. The tabs are `width` wide.
 pub fn visit_all(room: Classroom, labels: [Str], width: Int, look: fn(BrowserTab)) {
   id = room.game(labels.chunks(4).map(square => square.join(" ")).join(","), :sphere, :torus)
   room.make_moves(id, gluings[..4])
-  tabs = [copy room.ann, copy room.bo, copy room.tess, signed_in("admin")].map(it => it.open_tab("/"))
+  tabs =
+    [copy room.ann, copy room.bo, copy room.tess, signed_in("admin")].map(it => it.open_tab("/"))
   [ann, bo, tess, admin] = tabs else never
   for tab in tabs { tab.resize(width, 800) }
 

@@ -1,4 +1,5 @@
 // Draws a board's polygons, and lets someone pick their free edges.
+import unicode
 import ../../share/board { Board }
 import ../../share/isolation { isolated }
 import ./diagram { MarkedEdge, diagrams, move_hue, piece_hue }
@@ -76,10 +77,13 @@ view EdgeView(
     <text
       class="label"
       class.long={edge.label.char_count() > 1}
+      class.broad={breadth(edge.label) + breadth(edge.seam?.partner else "") > 4}
       transform="translate({side.label.text()})"
     >
       {isolated(edge.label)}
-      if edge.seam is some(seam) { <tspan class="partner" dy="4">{isolated(seam.partner)}</tspan> }
+      if edge.seam is some(seam) {
+        <tspan class="partner" dy="4">{isolated(seam.partner)}</tspan>
+      }
     </text>
     if edge.seam is some(seam) {
       heading = (side.heading + if seam.is_backward { 180.0 } else { 0.0 }).floor_mod(360.0)
@@ -105,6 +109,15 @@ view EdgeView(
       />
     }
   </g>
+}
+
+// Roughly how much wider a label is than one of small letters and digits.
+fn breadth(label: Str) -> Int {
+  label.chars.list().sum(char => if unicode.is_lower(char) or char.is_digit() {
+    0
+  } else {
+    unicode.char_width(char)
+  })
 }
 
 // A small picture of a board, with only its shapes and seams.

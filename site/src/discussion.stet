@@ -52,7 +52,11 @@ pub view Discussion(game_id: Str, written: [NoteView], position: Size, on.go: In
 }
 
 view NoteRow(game_id: Str, note: NoteView, is_current: Bool, on.go) {
-  live removal = if note.is_mine { "Remove your note" } else { "Remove {isolated(note.author)}'s note" }
+  live removal = if note.is_mine {
+    "Remove your note"
+  } else {
+    "Remove {isolated(note.author)}'s note"
+  }
 
   fn remove() {
     if await dialog.confirm("{@removal}?", accept: "Remove", is_destructive: true) {
@@ -72,7 +76,9 @@ view NoteRow(game_id: Str, note: NoteView, is_current: Bool, on.go) {
     </div>
     <div class="written">
       <p>{note.text}</p>
-      <small class="has-names">"{isolated(note.author)} · " <RelativeTime at={note.written_at} is_past={true}/></small>
+      <small class="has-names">
+        "{isolated(note.author)} · " <RelativeTime at={note.written_at} is_past={true}/>
+      </small>
     </div>
     if note.may_remove {
       <IconButton label={@removal} on.click={await remove()}>

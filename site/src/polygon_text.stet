@@ -21,8 +21,8 @@ pub fn read_lines(lines: [Text]) -> Reading {
     var labels = List<Label>()
     for word in words_in(line) {
       if setting_out.problem_with_label(word) is some(problem) { return :wrong(problem) }
-      label =
-        Label.of(word) else return :wrong("“{isolated(word)}” is too long. A label has 1 to 3 characters.")
+      label = Label.of(word)
+        else return :wrong("“{isolated(word)}” is too long. A label has 1 to 3 characters.")
       labels.push(label)
     }
 

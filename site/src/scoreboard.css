@@ -14,6 +14,8 @@
 .who, .aim { display: flex; align-items: center; gap: 0.7rem }
 .who div, .aim div { display: grid; line-height: 1.35 }
 .who { margin: 0 }
+/* A name is given in full here, with any pile of accents. */
+.who strong { overflow: clip; overflow-clip-margin: 0.15em }
 /* There's always room for the reach, so the replay buttons stay put when it goes at the end. */
 .aim { flex: none; min-height: 3.8rem; text-align: end }
 small { color: var(--muted-foreground) }

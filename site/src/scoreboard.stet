@@ -2,7 +2,7 @@
 import avatar { Avatar }
 import ../../share/board { Board }
 import ../../share/game_view { GameView, Player }
-import ../../share/isolation { isolated }
+import ../../share/isolation { isolated, isolated_in_full }
 import ../../share/reach
 import ../../share/scoring { Status }
 import ../../share/surface { Target }
@@ -20,7 +20,9 @@ pub fn headline(game: GameView) -> Text {
   }
 }
 
-pub fn pairing(game: GameView) -> Text { "{isolated(game.players[0].name)} vs {isolated(game.players[1].name)}" }
+pub fn pairing(game: GameView) -> Text {
+  "{isolated(game.players[0].name)} vs {isolated(game.players[1].name)}"
+}
 
 pub fn progress(game: GameView) -> Text {
   "{game.board.gluings.size} of {(game.board.edge_count() / 2).with_noun("move", "moves")} made"
@@ -37,7 +39,7 @@ pub view Scoreboard(players: [Player], status: Status, board: Board, tracked: [T
           <Avatar name={player.name}/>
           <div>
             <strong>
-              {isolated(player.name)} if player.is_me { " (you)" }
+              {isolated_in_full(player.name)} if player.is_me { " (you)" }
             </strong>
             <small class="points">
               if player.secret is some(secret) {

@@ -117,7 +117,10 @@ fn forecast_of(board: Board, targets: [Target; 2]) -> Forecast? {
 view StudentField(label: Str, name: HtmlName, students: [Student]) {
   var typed = ""
   live options = students
-    .map(student => Option { value: student.id, label: "{isolated(student.name)} ({student.email})" })
+    .map(student => Option {
+      value: student.id,
+      label: "{isolated(student.name)} ({student.email})",
+    })
     .filter(option => text_search.contains(option.label, @typed))
 
   <div>
