@@ -1,10 +1,7 @@
 # Notes
 
 ## Open questions
-- Should a rematch on polygons that make only four targets, such as the Square, be allowed to repeat
-  one? The ticket has it leave out both earlier targets. But that leaves two, so each student would
-  know the other's, and secrecy comes first. For now such a rematch draws from all four. The other
-  way to keep the secret would be to refuse it.
+None.
 
 ## Rules that always hold
 ### Who may see and do what
@@ -80,8 +77,9 @@
 - Once a game is over, even if it was stopped, any tutor who didn't play in it can start a rematch,
   as often as they like. It's set by that tutor, has nothing glued, and is a game like any other.
 - A rematch's targets are drawn at random from those that the polygons can make, leaving out both of
-  the earlier game's unless fewer than three would be left. Games before that one don't count. Each
-  way of dealing two different targets is equally likely, whatever its forecast.
+  the earlier game's unless fewer than three would be left. So on polygons that make only four, it
+  draws from all four. Games before that one don't count. Each way of dealing two different targets is
+  equally likely, whatever its forecast.
 - A rematch that New game would refuse is refused with the same reason, and the tutor stays on the
   earlier game. A lost reply or a double press makes only one.
 - An admin who tries to promote a player is told that their games must finish or be stopped first.

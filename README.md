@@ -10,6 +10,7 @@ NOTES.md has the rules, and what was decided where the brief is silent. The topo
 
 ## Limits
 - A new label can't have a control or default-ignorable character, or equal another in Unicode's composed form (NFC). Labels that merely look alike, such as a Latin A and a Greek Α, are allowed. Saved games keep whatever labels they have.
+- The page doesn't measure a label. So on a crowded board, labels that are far wider than letters, such as three emoji, can still touch.
 - A name can't be corrected after joining, even by an admin.
 - The standings show tutors the email addresses of students who have the same name. To compare names, any kind of space, tab or line break counts as a space, and other control and default-ignorable characters are left out. Repeated spaces then count as one, those at either end are ignored, and the rest is compared in composed form (NFC). Capitals matter, and letters that merely look alike differ.
 - Saved data may have someone who was promoted in the middle of a game. Their own account isn't told the opponent's target, and can't stop that game. But they can disable their opponent, and as an admin they can make another account a tutor. To rule that out, lower their role or stop the game.
@@ -74,6 +75,8 @@ Which targets some polygons can make is only tested, against every ending of eig
 **Checked as it runs.** Every change is checked for the rule that only a tutor sets someone else's name. The limits on a label, a polygon's edges, a note and a name are checked as a request is read.
 
 **What the page shows is only tested.** That includes its buttons and badges, the points on its scoreboard, who is shown hints and forecasts, and that covering the secrets hides them. Its tests play whole games in several tabs, with lost replies and restarts, and read back the corners, arrows, sums, scores and tables. They also measure, in Chromium, that each ready-made board fits at 1280 by 800. The sketches of surfaces were only looked at.
+
+**Names, labels and unfinished notes are only tested too.** A tour of the places that show a name or a label (src/tour.tests) checks that nothing runs off a screen 1280 or 390 wide, that accents don't pile up, and that the page's own words keep their order. That order is worked out by a small model of how browsers mix directions, and was only looked at in Chromium. Other tests check that a note which hasn't been added outlasts each control above the board, and isn't shown to the next person who signs in.
 
 ## Stet's parts
 The page uses the starter's look, data_table, combobox, dialog, tooltips, shortcuts, relative_time, avatar and icons. It leaves out:
