@@ -9,11 +9,12 @@ Open http://127.0.0.1:8081 and sign in. The admin is a tutor, and can appoint ot
 NOTES.md has the rules, and what was decided where the brief is silent. The topology is in share/, which the server (src/) and the page (site/) both use. Start at share/topology.stet, src/state.stet and src/access.stet. Reach and forecasts are in share/reach.stet and share/review.stet. The page works them out from the targets that it's sent, so no query has them.
 
 ## Limits
-- A new label can't have a control or default-ignorable character, or equal another in Unicode's composed form (NFC). Labels that merely look alike, such as a Latin A and a Greek Α, are allowed. Saved games keep whatever labels they have.
+- A new label can't have a control or default-ignorable character, or equal another in Unicode's composed form (NFC). Labels that merely look alike, such as a Latin A and a Greek Α, are allowed. Saved games keep whatever labels they have. New game and Practice both refuse such a label, and say why.
+- A right-to-left label that's copied from the word under a polygon carries invisible characters. So it's refused when it's pasted into a line of labels, and has to be typed again.
 - The page doesn't measure a label. So on a crowded board, labels that are far wider than letters, such as three emoji, can still touch.
 - A name can't be corrected after joining, even by an admin.
-- The standings show tutors the email addresses of students who have the same name. To compare names, any kind of space, tab or line break counts as a space, and other control and default-ignorable characters are left out. Repeated spaces then count as one, those at either end are ignored, and the rest is compared in composed form (NFC). Capitals matter, and letters that merely look alike differ.
-- Saved data may have someone who was promoted in the middle of a game. Their own account isn't told the opponent's target, and can't stop that game. But they can disable their opponent, and as an admin they can make another account a tutor. To rule that out, lower their role or stop the game.
+- The standings show tutors the email addresses of students who have the same name, even if only one of them has finished a game. To compare names, any kind of space, tab or line break counts as a space, and other control and default-ignorable characters are left out. Repeated spaces then count as one, those at either end are ignored, and the rest is compared in composed form (NFC). Capitals matter, and letters that merely look alike differ.
+- Saved data may have someone who was promoted in the middle of a game. They keep their role, though their own account isn't told the opponent's target, and can't stop that game. But they can disable their opponent, and as an admin they can make another account a tutor. To rule that out, lower their role or stop the game.
 - On polygons that make only four targets, such as the Square, a rematch may repeat the earlier game's. Leaving those out would tell each student the other's.
 - Turning hints off only stops the page from showing them. They follow from the board and a student's own target, so a student could still work them out.
 
