@@ -77,7 +77,7 @@ Which targets some polygons can make is only tested, against every ending of eig
 
 **What the page shows is only tested.** That includes its buttons and badges, the points on its scoreboard, who is shown hints and forecasts, and that covering the secrets hides them. Its tests play whole games in several tabs, with lost replies and restarts, and read back the corners, arrows, sums, scores and tables. They also measure, in Chromium, that each ready-made board fits at 1280 by 800. The sketches of surfaces were only looked at.
 
-**Names, labels and unfinished notes are only tested too.** A tour of the places that show a name or a label (src/tour.tests) checks that nothing runs off a screen 1280 or 390 wide, that accents don't pile up, and that the page's own words keep their order. That order is worked out by a small model of how browsers mix directions, and was only looked at in Chromium. Other tests check that a note which hasn't been added outlasts each control above the board, and isn't shown to the next person who signs in.
+**Names, labels and unfinished notes are only tested too.** A tour of the places that show a name or a label (src/helpers/tour.tests) checks that nothing runs off a screen 1280 or 390 wide, that accents don't pile up, and that the page's own words keep their order. That order is worked out by a small model of how browsers mix directions, and was only looked at in Chromium. Other tests check that a note which hasn't been added outlasts each control above the board, and isn't shown to the next person who signs in.
 
 ## Stet's parts
 The page uses the starter's look, data_table, combobox, dialog, tooltips, shortcuts, relative_time, avatar and icons. It leaves out:

@@ -4,13 +4,13 @@ import server/scenarios { Reply, anonymous }
 import server/two_worlds
 import ../share/board { reversed, straight }
 import ../share/surface { Target }
-import ./account { joined, signed_in }
-import ./classroom { Classroom }
+import ./games
+import ./helpers/accounts { invited, joined, signed_in }
+import ./helpers/classroom { Classroom }
 import ./main { play }
 import ./moves
 import ./notes
-import ./people { invited, joined_as }
-import ./games
+import ./people
 import ./roles { Role }
 import ./setup
 
@@ -53,9 +53,8 @@ test "a student who has played two namesakes is sent neither one's address" with
   play(() => {
     room = Classroom()
     for mailbox in ["alex-one", "alex-two"] {
-      (alex, alex_id) = joined_as("Alex", mailbox)
-      id = Classroom { ..room, ann: alex, ann_id: alex_id }.finished_square_game()
-      alex.send(Server.notes.add(id, 0, "Hm"))
+      with_alex = room.with_first_student("Alex", mailbox)
+      with_alex.ann.send(Server.notes.add(with_alex.finished_square_game(), 0, "Hm"))
     }
 
     var replies: List<Reply> = [room.bo.post_call(Server.games.list())]

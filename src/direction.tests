@@ -4,11 +4,11 @@ import unicode
 import server/scenarios
 import ../share/board { straight }
 import ../share/reading_order { reads }
-import ./classroom { Classroom }
 import ./games
+import ./helpers/classroom { Classroom }
+import ./helpers/tour
 import ./main { play }
 import ./notes
-import ./tour
 
 with scenarios, test_tabs
 

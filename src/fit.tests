@@ -2,8 +2,8 @@
 import test_tabs { BrowserTab, css }
 import server/scenarios { TestClient }
 import ../share/board { straight }
-import ./classroom { Classroom }
 import ./forecast_page { six_decagons }
+import ./helpers/classroom { Classroom }
 import ./main { play }
 import ./moves
 

@@ -3,12 +3,12 @@ import test_tabs { BrowserTab, css }
 import server/scenarios
 import ../share/board { reversed, straight }
 import ../share/game_view { GameView }
-import ./classroom { Classroom }
 import ./game_page { await_headline }
 import ./games
+import ./helpers/classroom { Classroom }
+import ./helpers/old_data
 import ./main { play }
 import ./moves
-import ./old_data
 import ./reach_page { forecast, marks, reaches }
 
 with scenarios, test_tabs

@@ -2,9 +2,9 @@
 import test_tabs { BrowserTab, css }
 import server/scenarios { becomes_true, kill, start, wait }
 import ../share/board { reversed, straight }
-import ./account { joined }
-import ./classroom { Classroom }
 import ./games
+import ./helpers/accounts { joined }
+import ./helpers/classroom { Classroom }
 import ./main { play }
 import ./practice_page { glue_by_hand }
 

@@ -4,11 +4,11 @@ import test_tabs { open_tab }
 import server/scenarios { TestClient, anonymous }
 import ../share/board { Board, Gluing, Twist, board_from }
 import ../share/cut_and_paste { sewn_pieces }
-import ./account { join_by_form, joined, signed_in }
-import ./classroom { Classroom }
+import ./helpers/accounts { join_by_form, joined, signed_in }
+import ./helpers/classroom { Classroom }
+import ./helpers/old_data
 import ./main { play }
 import ./moves
-import ./old_data
 
 with scenarios
 

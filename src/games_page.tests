@@ -2,12 +2,12 @@
 import test_tabs { css }
 import server/scenarios { becomes_true, wait }
 import ../share/board { reversed, straight }
-import ./account { signed_in }
-import ./classroom { Classroom }
 import ./games
+import ./helpers/accounts { id_of, invited, joined, signed_in }
+import ./helpers/classroom { Classroom }
 import ./main { play }
 import ./moves
-import ./people { invited, joined_as }
+import ./people
 
 with scenarios, test_tabs
 
@@ -58,10 +58,8 @@ fn standings(room: Classroom) -> List<Text> {
 test "students who have the same name are told apart by their addresses, for tutors alone" {
   play(() => {
     room = Classroom()
-    [winners, losers] = ["alex-one", "alex-two"].map(mailbox => {
-      (alex, alex_id) = joined_as("Alex", mailbox)
-      Classroom { ..room, ann: alex, ann_id: alex_id }
-    }) else never
+    [winners, losers] =
+      ["alex-one", "alex-two"].map(mailbox => room.with_first_student("Alex", mailbox)) else never
 
     _ = winners.finished_square_game()
     expect standings(room) == ["Alex alex-one@example.com 1 0 0 1", "Bo 0 0 1 0"]
@@ -75,11 +73,12 @@ test "students who have the same name are told apart by their addresses, for tut
     expect not room.bo.open_tab("/").screen().contains("@")
 
     // A tutor who has a row still counts, but not one who has none, or a name that's only similar.
-    for id in [copy losers.ann_id, joined_as("Bo", "tutor-bo").1] {
+    _ = joined("Bo", mailbox: "tutor-bo")
+    for id in [copy losers.ann_id, id_of("tutor-bo", room.tess)] {
       signed_in("admin").send(Server.people.set_role(id, :tutor))
     }
 
-    _ = joined_as("bo", "small-bo")
+    _ = joined("bo", mailbox: "small-bo")
     expect standings(room) == rows
   })
 }

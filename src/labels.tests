@@ -1,9 +1,9 @@
 // Every edge needs a label that people can see, and tell from the others.
 import test_tabs { css }
 import server/scenarios
-import ./classroom { Classroom }
+import ./helpers/classroom { Classroom }
+import ./helpers/old_data
 import ./main { play }
-import ./old_data
 import ./practice_page { glue_by_hand }
 
 with scenarios, test_tabs

@@ -2,11 +2,11 @@
 import test_tabs { BoundingBox, BrowserTab, css }
 import unicode
 import server/scenarios
-import ./classroom { Classroom }
 import ./games
+import ./helpers/classroom { Classroom }
+import ./helpers/tour
 import ./main { play }
 import ./rematch { three_squares }
-import ./tour
 
 with scenarios, test_tabs
 

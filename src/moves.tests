@@ -2,11 +2,11 @@ import sim
 import tasks
 import server/scenarios { kill, start }
 import ../share/board { reversed, straight }
-import ./account { joined, signed_in }
-import ./classroom { Classroom }
 import ./games { secrets }
+import ./helpers/accounts { joined }
+import ./helpers/classroom { Classroom }
+import ./helpers/old_data
 import ./main { play }
-import ./old_data
 
 with scenarios
 

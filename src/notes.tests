@@ -3,11 +3,11 @@ import tasks
 import test_tabs { css }
 import server/scenarios { TestClient, becomes_true }
 import ../share/board { straight }
-import ./account { joined, signed_in }
-import ./classroom { Classroom }
+import ./helpers/accounts { invited, joined, signed_in }
+import ./helpers/classroom { Classroom }
 import ./main { play }
 import ./moves
-import ./people { invited, joined_as }
+import ./people
 
 with scenarios
 
@@ -92,8 +92,7 @@ fn badges(person: TestClient, id: Str) -> List<Text> {
 
 test "a student's note doesn't pass for that of a tutor with the same name" with test_tabs {
   play(() => {
-    (namesake, namesake_id) = joined_as("Tess", "other-tess")
-    room = Classroom { ..Classroom(), ann: namesake, ann_id: namesake_id }
+    room = Classroom().with_first_student("Tess", "other-tess")
     id = room.finished_square_game()
     for author in [copy room.ann, copy room.tess] { author.send(Server.notes.add(id, 2, "Tutor")) }
 

@@ -3,7 +3,7 @@ import random
 import sim
 import test_tabs { BrowserTab, css }
 import server/scenarios
-import ./account { signed_in }
+import ./helpers/accounts { signed_in }
 import ./main { play }
 
 with scenarios, test_tabs

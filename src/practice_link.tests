@@ -2,11 +2,11 @@
 import test_tabs { BrowserTab, css }
 import server/scenarios
 import ../share/board { reversed, straight }
-import ./account { joined }
-import ./classroom { Classroom }
 import ./games
+import ./helpers/accounts { joined }
+import ./helpers/classroom { Classroom }
+import ./helpers/old_data
 import ./main { play }
-import ./old_data
 import ./practice_page { glue_by_hand }
 
 with scenarios, test_tabs

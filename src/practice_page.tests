@@ -1,7 +1,7 @@
 // The practice screen, which also tests the board and the pieces that a game shows.
 import test_tabs { BrowserTab, css }
 import server/scenarios
-import ./account { joined }
+import ./helpers/accounts { joined }
 import ./main { play }
 
 with scenarios, test_tabs

@@ -3,14 +3,14 @@ import sim
 import tasks
 import test_tabs
 import server/scenarios { TestClient }
-import ./account { signed_in }
-import ./classroom { Classroom }
+import ./games
+import ./helpers/accounts { signed_in }
+import ./helpers/classroom { Classroom }
+import ./helpers/old_data
 import ./main { play }
 import ./moves
-import ./old_data
 import ./people
 import ./roles { Role }
-import ./games
 
 with scenarios
 

@@ -5,8 +5,8 @@ import sim
 import tasks
 import server/scenarios { TestClient }
 import ../share/board { Gluing, Twist }
-import ./classroom { Classroom }
 import ./games
+import ./helpers/classroom { Classroom }
 import ./main { play }
 import ./moves
 

@@ -2,11 +2,11 @@
 import test_tabs { BrowserTab, css }
 import server/scenarios { kill, start }
 import ../share/board { reversed, straight }
-import ./classroom { Classroom }
 import ./game_page { await_headline }
+import ./helpers/classroom { Classroom }
+import ./helpers/old_data
 import ./main { play }
 import ./moves
-import ./old_data
 
 with scenarios, test_tabs
 

@@ -5,15 +5,16 @@ import server/scenarios { TestClient, anonymous, kill, start }
 import ../share/board { straight }
 import ../share/game_view { GameView }
 import ../share/surface { Target }
-import ./account { joined, signed_in }
-import ./classroom { Classroom }
+import ./account
 import ./dealing { deals_of }
 import ./games
+import ./helpers/accounts { invited, joined, signed_in }
+import ./helpers/classroom { Classroom }
+import ./helpers/old_data
 import ./main { play }
 import ./moves
 import ./notes
-import ./old_data
-import ./people { invited }
+import ./people
 import ./setup
 import ./state { Targets }
 

@@ -2,13 +2,13 @@
 import test_tabs { BrowserTab, css }
 import server/scenarios { kill, start, wait }
 import ../share/board { straight }
-import ./account { signed_in }
-import ./classroom { Classroom }
 import ./game_page { await_headline }
 import ./games
+import ./helpers/accounts { invited, signed_in }
+import ./helpers/classroom { Classroom }
+import ./helpers/old_data
 import ./main { play }
-import ./old_data
-import ./people { invited }
+import ./people
 import ./rematch { game_count, stopped_game, three_squares, won_game }
 
 with scenarios, test_tabs

@@ -2,8 +2,8 @@
 import test_tabs { css }
 import server/scenarios
 import ../share/board { reversed, straight }
-import ./classroom { Classroom }
 import ./game_page { await_headline }
+import ./helpers/classroom { Classroom }
 import ./main { play }
 import ./moves
 

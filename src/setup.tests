@@ -1,9 +1,9 @@
 import json
 import server/scenarios
-import ./account { joined, signed_in }
-import ./classroom { Classroom }
-import ./main { play }
 import ./games
+import ./helpers/accounts { invited, joined, signed_in }
+import ./helpers/classroom { Classroom }
+import ./main { play }
 import ./people
 
 with scenarios
@@ -23,7 +23,7 @@ test "a game is listed for its students and the tutors, and for nobody else" {
 test "a change of role changes which games someone sees, even those that they set up" {
   play(() => {
     (room, admin) = (Classroom(), signed_in("admin"))
-    (cy, cy_id) = people.invited("Cy")
+    (cy, cy_id) = invited("Cy")
     id = room.game("a b c d")
     admin.send(Server.people.set_role(room.tess_id, :student))
     admin.send(Server.people.set_role(cy_id, :tutor))

@@ -1,8 +1,8 @@
 import test_tabs { BrowserTab, css }
 import server/scenarios { wait }
 import ../share/board { polygons_from }
-import ./classroom { Classroom }
 import ./games { secrets }
+import ./helpers/classroom { Classroom }
 import ./main { play }
 import ./reach_page { forecast }
 

@@ -1,14 +1,14 @@
 // A note that has been typed, but not added yet.
 import test_tabs { BrowserTab, css }
 import server/scenarios { wait }
-import ./account { sign_in_by_form, signed_in }
-import ./classroom { Classroom }
 import ./game_page { await_headline }
+import ./helpers/accounts { sign_in_by_form, signed_in }
+import ./helpers/classroom { Classroom }
+import ./helpers/tour
 import ./main { play }
 import ./notes
 import ./people
 import ./rematch { game_count, three_squares }
-import ./tour
 
 with scenarios, test_tabs
 

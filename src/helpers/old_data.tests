@@ -8,15 +8,15 @@ import server/private_rows { Private }
 import server/saved_state
 import server/scenarios { start }
 import server/verbs { Verbs }
-import ../share/board { board_from }
-import ../share/surface { Target }
-import ./account { signed_in }
+import ../../share/board { board_from }
+import ../../share/surface { Target }
+import ../main { play_on }
+import ../people
+import ../roles { Role }
+import ../routes
+import ../state { Game, Targets, database }
+import ./accounts { signed_in }
 import ./classroom { Classroom }
-import ./main { play_on }
-import ./people
-import ./roles { Role }
-import ./routes
-import ./state { database, Game, Targets }
 
 pub fn play_from_old_release(scene: fn()) { play_on(either_release, scene) }
 

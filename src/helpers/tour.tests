@@ -1,11 +1,11 @@
 // A visit to every place where the page shows a name or a label.
 import test_tabs { BrowserTab, css }
 import server/scenarios { wait }
-import ../share/board { Gluing, straight }
-import ./account { signed_in }
+import ../../share/board { Gluing, straight }
+import ../moves
+import ../notes
+import ./accounts { signed_in }
 import ./classroom { Classroom }
-import ./moves
-import ./notes
 
 // On three squares, these make three spheres, and the second is a mistake.
 pub const gluings: List<Gluing> = [

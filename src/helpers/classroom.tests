@@ -1,12 +1,12 @@
 // The people that most scenes need, and a short way to set them a game.
 import calls { ExportCall }
 import server/scenarios { TestClient }
-import ../share/board { Gluing, polygons_from, straight }
-import ../share/surface { Target }
-import ./account { signed_in }
-import ./moves
-import ./people { invited, joined_as }
-import ./setup { Assignment }
+import ../../share/board { Gluing, polygons_from, straight }
+import ../../share/surface { Target }
+import ../moves
+import ../people
+import ../setup { Assignment }
+import ./accounts { id_of, invited, joined, signed_in }
 
 // Tess is a tutor, and Ann and Bo are students.
 pub data Classroom {
@@ -26,10 +26,18 @@ pub fn Classroom.new() -> Classroom {
 
 // The same three, under other names. Their addresses are still ann@, bo@ and tess@example.com.
 pub fn Classroom.named(anns: Str, bos: Str, tutors: Str = "Tess") -> Classroom {
-  ((tess, tess_id), (ann, ann_id), (bo, bo_id)) =
-    (joined_as(tutors, "tess"), joined_as(anns, "ann"), joined_as(bos, "bo"))
-  signed_in("admin").send(Server.people.set_role(tess_id, :tutor))
-  Classroom { tess: signed_in("tess"), ann, bo, tess_id, ann_id, bo_id }
+  (tess, ann, bo) =
+    (joined(tutors, mailbox: "tess"), joined(anns, mailbox: "ann"), joined(bos, mailbox: "bo"))
+  admin = signed_in("admin")
+  (tess_id, ann_id, bo_id) = (id_of("tess", admin), id_of("ann", admin), id_of("bo", admin))
+  admin.send(Server.people.set_role(tess_id, :tutor))
+  Classroom { tess, ann, bo, tess_id, ann_id, bo_id }
+}
+
+// The same room, with a new student in Ann's place.
+pub fn Classroom.with_first_student(self, name: Str, mailbox: Str) -> Classroom {
+  ann = joined(name, mailbox: mailbox)
+  Classroom { ..self, ann, ann_id: id_of(mailbox, @tess) }
 }
 
 // The call that sets up a game in which Ann moves first.
