@@ -2,7 +2,7 @@
 import test_tabs { BrowserTab, css }
 import server/scenarios { TestClient }
 import ../share/board { straight }
-import ./forecast_page { six_decagons }
+import ./helpers/boards { six_decagons }
 import ./helpers/classroom { Classroom }
 import ./main { play }
 import ./moves

@@ -3,13 +3,13 @@ import test_tabs { BrowserTab, css }
 import server/scenarios
 import ../share/board { reversed, straight }
 import ../share/game_view { GameView }
-import ./game_page { await_headline }
 import ./games
+import ./helpers/boards { chain_of_decagons, six_decagons }
 import ./helpers/classroom { Classroom }
 import ./helpers/old_data
+import ./helpers/screens { await_headline, forecast, marks, reaches }
 import ./main { play }
 import ./moves
-import ./reach_page { forecast, marks, reaches }
 
 with scenarios, test_tabs
 
@@ -104,16 +104,10 @@ test "a player who was once promoted mid-game gets no more than any other player
   })
 }
 
-pub fn six_decagons() -> Text {
-  ["a", "b", "c", "d", "e", "f"]
-    .map(letter => List.filled_by(10, side => "{letter}{side}").join(" "))
-    .join(",")
-}
-
 test "six decagons have reach from the start, and a forecast once 12 edges are free" {
   set_time_limit(2m)
   play(() => {
-    var gluings = List.filled_by(5, i => straight(10 * i + 9, 10 * i + 10))
+    var gluings = chain_of_decagons()
     gluings.push(straight(0, 2))
     for i in 1..6 {
       for side in 1..9 by 2 { gluings.push(straight(10 * i + side, 10 * i + side + 1)) }

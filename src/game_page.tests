@@ -1,19 +1,14 @@
 // Playing a game through the page, with a tab for each person.
-import test_tabs { BrowserTab, css }
+import test_tabs { css }
 import server/scenarios { becomes_true, kill, start, wait }
 import ../share/board { reversed, straight }
 import ./games
 import ./helpers/accounts { joined }
 import ./helpers/classroom { Classroom }
+import ./helpers/screens { await_headline, glue_by_hand }
 import ./main { play }
-import ./practice_page { glue_by_hand }
 
 with scenarios, test_tabs
-
-pub fn await_headline(tab: BrowserTab, headline: Str) {
-  expect becomes_true(60s, () => tab.texts(css("h1")) == [headline])
-  wait(1s)  // The page ignores a click on something that has only just appeared.
-}
 
 test "two students play to the end, and only then see each other's target and points" {
   play(() => {

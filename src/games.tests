@@ -1,11 +1,11 @@
 import random
 import sim
 import test_tabs { open_tab }
-import server/scenarios { TestClient, anonymous }
+import server/scenarios { anonymous }
 import ../share/board { Board, Gluing, Twist, board_from }
 import ../share/cut_and_paste { sewn_pieces }
 import ./helpers/accounts { join_by_form, joined, signed_in }
-import ./helpers/classroom { Classroom }
+import ./helpers/classroom { Classroom, secrets }
 import ./helpers/old_data
 import ./main { play }
 import ./moves
@@ -27,16 +27,6 @@ test "a sign-out clears every tab" with test_tabs {
     join_by_form(tab, "ann")
     open_tab("/").click("Sign out")
     expect tab.is_visible("Sign in") and not tab.is_visible("No games yet")
-  })
-}
-
-// Each student's target and points, as this person is told them by both queries.
-pub fn secrets(person: TestClient, id: Str) -> List<Text> {
-  game = person.send(Server.games.one(id))
-  expect person.send(Server.games.list()).has(game)
-  game.players.map(it => match it.secret {
-    some(secret) => "{secret.target.name} {secret.points}"
-    none => "hidden"
   })
 }
 

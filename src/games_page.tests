@@ -5,6 +5,7 @@ import ../share/board { reversed, straight }
 import ./games
 import ./helpers/accounts { id_of, invited, joined, signed_in }
 import ./helpers/classroom { Classroom }
+import ./helpers/screens { standings }
 import ./main { play }
 import ./moves
 import ./people
@@ -41,18 +42,12 @@ test "past games are listed newest first, and records leave out one that was sto
       "Ann vs Bo | Projective plane vs Sphere | 1–1 | A draw",
       "Ann vs Bo | Sphere vs Projective plane | 2–1 | Ann won",
     ]
-    expect tess.texts(css(".standings td")).chunks(5).map(row => row.join(" "))
-      == ["Ann 1 1 1 3", "Cy 1 0 0 1", "Bo 0 1 1 2"]
+    expect standings(tess) == ["Ann 1 1 1 3", "Cy 1 0 0 1", "Bo 0 1 1 2"]
 
     bo = room.bo.open_tab("/")
     expect bo.texts(css(".stats dd")) == ["0", "1", "1", "2"]
     expect bo.count(css(".past tbody tr")) == 3 and not bo.is_visible("Standings")
   })
-}
-
-fn standings(room: Classroom) -> List<Text> {
-  cells = room.tess.open_tab("/").texts(css(".standings td"))
-  cells.chunks(5).map(row => row.join(" "))
 }
 
 test "students who have the same name are told apart by their addresses, for tutors alone" {
@@ -62,14 +57,14 @@ test "students who have the same name are told apart by their addresses, for tut
       ["alex-one", "alex-two"].map(mailbox => room.with_first_student("Alex", mailbox)) else never
 
     _ = winners.finished_square_game()
-    expect standings(room) == ["Alex alex-one@example.com 1 0 0 1", "Bo 0 0 1 0"]
+    expect standings(room.tess.open_tab("/")) == ["Alex alex-one@example.com 1 0 0 1", "Bo 0 0 1 0"]
     losers.make_moves(losers.square_game(), [straight(0, 2), reversed(1, 3)])
     rows: List<Text> = [
       "Bo 1 0 1 1",
       "Alex alex-one@example.com 1 0 0 1",
       "Alex alex-two@example.com 0 0 1 0",
     ]
-    expect standings(room) == rows
+    expect standings(room.tess.open_tab("/")) == rows
     expect not room.bo.open_tab("/").screen().contains("@")
 
     // A tutor who has a row still counts, but not one who has none, or a name that's only similar.
@@ -79,7 +74,7 @@ test "students who have the same name are told apart by their addresses, for tut
     }
 
     _ = joined("bo", mailbox: "small-bo")
-    expect standings(room) == rows
+    expect standings(room.tess.open_tab("/")) == rows
   })
 }
 

@@ -3,8 +3,8 @@ import test_tabs { css }
 import server/scenarios
 import ./helpers/classroom { Classroom }
 import ./helpers/old_data
+import ./helpers/screens { glue_by_hand }
 import ./main { play }
-import ./practice_page { glue_by_hand }
 
 with scenarios, test_tabs
 

@@ -6,7 +6,6 @@ import ./games
 import ./helpers/classroom { Classroom }
 import ./helpers/tour
 import ./main { play }
-import ./rematch { three_squares }
 
 with scenarios, test_tabs
 
@@ -37,9 +36,7 @@ test "each move and each piece keeps its words and badges to itself" {
   (first, second) = each((Text("Alexandra Richardson"), Text("Bo")), (copy widest, Text(wordy)))
   play(() => {
     room = Classroom.named(first, second)
-    id = room.game(three_squares, :sphere, :torus)
-    room.make_moves(id, tour.gluings)
-    tab = room.tess.open_tab("/games/{id}")
+    tab = room.tess.open_tab("/games/{room.won_game()}")
     for (width, columns) in [(1280, 2), (390, 1)] {
       tab.resize(width, 800)
       check_each(tab, ".moves li", ".seam, .words, .badge, .better")

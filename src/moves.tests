@@ -2,9 +2,9 @@ import sim
 import tasks
 import server/scenarios { kill, start }
 import ../share/board { reversed, straight }
-import ./games { secrets }
+import ./games
 import ./helpers/accounts { joined }
-import ./helpers/classroom { Classroom }
+import ./helpers/classroom { Classroom, secrets }
 import ./helpers/old_data
 import ./main { play }
 

@@ -6,8 +6,8 @@ import ./games
 import ./helpers/accounts { joined }
 import ./helpers/classroom { Classroom }
 import ./helpers/old_data
+import ./helpers/screens { glue_by_hand }
 import ./main { play }
-import ./practice_page { glue_by_hand }
 
 with scenarios, test_tabs
 

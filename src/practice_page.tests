@@ -1,18 +1,11 @@
 // The practice screen, which also tests the board and the pieces that a game shows.
-import test_tabs { BrowserTab, css }
+import test_tabs { css }
 import server/scenarios
 import ./helpers/accounts { joined }
+import ./helpers/screens { glue_by_hand }
 import ./main { play }
 
 with scenarios, test_tabs
-
-// `choice` is a button's name, as in "Straight: Cylinder".
-pub fn glue_by_hand(tab: BrowserTab, first: Str, second: Str, choice: Str) {
-  tab.click("Edge {first}")
-  tab.click("Edge {second}")
-  tab.click(choice)
-  tab.click("Glue {first} to {second}")
-}
 
 test "a square becomes a Klein bottle, with the right corners, arrows and sum at each step" {
   play(() => {

@@ -2,27 +2,13 @@
 import test_tabs { BrowserTab, css }
 import server/scenarios { kill, start }
 import ../share/board { reversed, straight }
-import ./game_page { await_headline }
 import ./helpers/classroom { Classroom }
 import ./helpers/old_data
+import ./helpers/screens { await_headline, forecast, marks, reaches }
 import ./main { play }
 import ./moves
 
 with scenarios, test_tabs
-
-// What the scoreboard says under each target, or "" if it says nothing.
-pub fn reaches(tab: BrowserTab) -> List<Text> {
-  [1, 2].map(place => tab.texts(css(".player:nth-of-type({place}) .reach")).join(""))
-}
-
-// The marks on each move.
-pub fn marks(tab: BrowserTab) -> List<Text> {
-  List.filled_by(tab.count(css(".move")), made => {
-    tab.texts(css(".moves li:nth-of-type({made + 1}) .marks > span")).join(". ")
-  })
-}
-
-pub fn forecast(tab: BrowserTab) -> Text { tab.texts(css(".forecast strong")).join("") }
 
 fn warns(tab: BrowserTab) -> Bool {
   tab.is_visible("This gluing would put your target out of reach.")

@@ -2,13 +2,13 @@
 import sim
 import tasks
 import server/scenarios { TestClient, anonymous, kill, start }
-import ../share/board { straight }
 import ../share/game_view { GameView }
 import ../share/surface { Target }
 import ./account
 import ./dealing { deals_of }
 import ./games
 import ./helpers/accounts { invited, joined, signed_in }
+import ./helpers/boards { three_squares }
 import ./helpers/classroom { Classroom }
 import ./helpers/old_data
 import ./main { play }
@@ -19,24 +19,6 @@ import ./setup
 import ./state { Targets }
 
 with scenarios
-
-pub const three_squares = "a b c d, e f g h, i j k l"
-
-// Ann has the sphere and Bo the torus. She wins 3–0, and he leaves a note.
-pub fn won_game(room: Classroom) -> Text {
-  id = room.game(three_squares, :sphere, :torus)
-  room.make_moves(id, List.filled_by(6, move => straight(2 * move, 2 * move + 1)))
-  room.bo.send(Server.notes.add(id, 6, "Next time."))
-  id
-}
-
-pub fn stopped_game(room: Classroom, polygons: Str, anns: Target, bos: Target) -> Text {
-  id = room.game(polygons, anns, bos, has_hints: false)
-  room.tess.send(Server.moves.stop(id))
-  id
-}
-
-pub fn game_count(room: Classroom) -> Int { room.tess.send(Server.games.list()).size }
 
 fn rematch(tutor: TestClient, id: Str) -> GameView {
   tutor.send(Server.games.one(tutor.send(Server.setup.rematch(id))))
@@ -53,7 +35,8 @@ fn Targets.has(self, target: Target) -> Bool { @first == target or @second == ta
 test "a rematch has the same set-up the other way round, and leaves the earlier game alone" {
   play(() => {
     room = Classroom()
-    id = won_game(room)
+    id = room.won_game()
+    room.bo.send(Server.notes.add(id, 6, "Next time."))
     (earlier, written) = (room.tess.send(Server.games.one(id)), room.bo.send(Server.notes.list(id)))
     game = rematch(room.tess, id)
     expect game.board == earlier.board.after(0) and game.has_hints and game.status == :to_move(0)
@@ -82,7 +65,7 @@ fn check_deals(tutor: TestClient, id: Str, pool: [Target]) {
 test "many rematches of one game deal its other targets in every way" {
   set_time_limit(2m)
   play(() => {
-    id = stopped_game(Classroom(), "a b c, d e f, g h i, j k l", :projective_plane, :klein_bottle)
+    id = Classroom().stopped_game("a b c, d e f, g h i, j k l", :projective_plane, :klein_bottle)
     check_deals(invited("Uma", :tutor).0, id, [:sphere, :torus, :dyck_surface])
   })
 }
@@ -101,7 +84,7 @@ test "in a chain of rematches the first move alternates, and only the last targe
   set_time_limit(2m)
   play(() => {
     room = Classroom()
-    id = stopped_game(room, "a b c d e f g h", :klein_bottle, :dyck_surface)
+    id = room.stopped_game("a b c d e f g h", :klein_bottle, :dyck_surface)
     var dealt = List<Targets>()
     for _ in 0..30 {
       second = rematch(room.tess, id)
@@ -122,7 +105,7 @@ test "in a chain of rematches the first move alternates, and only the last targe
 test "only a tutor who didn't play gets a rematch, and only of a game that's over" {
   play(() => {
     room = Classroom()
-    asking = Server.setup.rematch(won_game(room))
+    asking = Server.setup.rematch(room.won_game())
     for student in [copy room.ann, copy room.bo, joined("cy")] {
       expect student.send(asking) fails e and e.kind is :forbidden
     }
@@ -138,7 +121,7 @@ test "only a tutor who didn't play gets a rematch, and only of a game that's ove
     signed_in("admin").send(Server.people.set_role(room.bo_id, :tutor))
     expect room.bo.send(asking) fails e
       and e.message == "Only a tutor who didn't play can start a rematch."
-    expect game_count(room) == 2
+    expect room.game_count() == 2
   })
 }
 
@@ -150,7 +133,7 @@ test "an old game whose polygons make only two targets has no rematch" {
     room.tess.send(Server.moves.stop(id))
     expect room.tess.send(Server.setup.rematch(id)) fails e
       and e.message.contains("each student would know the other's")
-    expect game_count(room) == 1
+    expect room.game_count() == 1
   })
 }
 
@@ -168,7 +151,7 @@ test "two tutors' rematches and a promotion at once never give a tutor a game" (
       were_saved = tasks.map_index(3, i => requests[i].send().status() == 200)
       is_promoted = room.bo.send(Server.account.is_tutor())
       expect were_saved == [is_promoted, not is_promoted, not is_promoted]
-      expect game_count(room) == if is_promoted { 1 } else { 3 }
+      expect room.game_count() == if is_promoted { 1 } else { 3 }
     })
   })
 }

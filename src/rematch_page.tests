@@ -2,14 +2,15 @@
 import test_tabs { BrowserTab, css }
 import server/scenarios { kill, start, wait }
 import ../share/board { straight }
-import ./game_page { await_headline }
 import ./games
 import ./helpers/accounts { invited, signed_in }
+import ./helpers/boards { three_spheres, three_squares }
 import ./helpers/classroom { Classroom }
 import ./helpers/old_data
+import ./helpers/screens { await_headline, standings }
 import ./main { play }
+import ./notes
 import ./people
-import ./rematch { game_count, stopped_game, three_squares, won_game }
 
 with scenarios, test_tabs
 
@@ -29,7 +30,8 @@ fn newest_id(room: Classroom) -> Text { room.tess.send(Server.games.list())[0].i
 test "one press opens a new game, the other way round, with its secrets covered" {
   play(() => {
     room = Classroom()
-    id = won_game(room)
+    id = room.won_game()
+    room.bo.send(Server.notes.add(id, 6, "Next time."))
     tab = room.tess.open_tab("/games/{id}?move=2")
     tab.click("Rematch")
     await_headline(tab, "Bo to move")
@@ -56,14 +58,14 @@ test "one press opens a new game, the other way round, with its secrets covered"
 test "another tutor rematches a stopped game, goes back, and does so again" {
   play(() => {
     room = Classroom()
-    id = stopped_game(room, "a b c, d e f, g h i, j k l", :projective_plane, :klein_bottle)
+    id = room.stopped_game("a b c, d e f, g h i, j k l", :projective_plane, :klein_bottle)
     tab = invited("Uma", :tutor).0.open_tab("/games/{id}")
     for made in 1..=2 {
       tab.click("Rematch")
       await_headline(tab, "Bo to move")
       expect tab.is_visible("0 of 6 moves made · Set by Uma") and tab.is_visible("Hints off")
       _ = check_targets(tab, ["Sphere", "Torus", "Dyck's surface"])
-      expect game_count(room) == 1 + made
+      expect room.game_count() == 1 + made
       tab.back()
       await_headline(tab, "Stopped by a tutor")
     }
@@ -73,7 +75,7 @@ test "another tutor rematches a stopped game, goes back, and does so again" {
 test "a rematch of a rematch has the first student first, and is covered again" {
   play(() => {
     room = Classroom()
-    id = stopped_game(room, "a b c d e f g h", :klein_bottle, :dyck_surface)
+    id = room.stopped_game("a b c d e f g h", :klein_bottle, :dyck_surface)
     tab = room.tess.open_tab("/games/{id}")
     tab.click("Rematch")
     await_headline(tab, "Bo to move")
@@ -93,26 +95,22 @@ test "a rematch of a rematch has the first student first, and is covered again" 
 test "a rematch is played to its end, and counts in the standings" {
   play(() => {
     room = Classroom()
-    tab = room.tess.open_tab("/games/{won_game(room)}")
+    tab = room.tess.open_tab("/games/{room.won_game()}")
     tab.click("Rematch")
     await_headline(tab, "Bo to move")
 
     // These make three spheres again, which is now nobody's target.
-    Classroom { ..room, ann: room.bo, bo: room.ann }.make_moves(
-      newest_id(room),
-      List.filled_by(6, move => straight(2 * move, 2 * move + 1)),
-    )
+    Classroom { ..room, ann: room.bo, bo: room.ann }.make_moves(newest_id(room), three_spheres)
     tab.visit("/")
     expect tab.texts(css(".past td:first-child")) == ["Bo vs Ann", "Ann vs Bo"]
-    expect tab.texts(css(".standings td")).chunks(5).map(row => row.join(" "))
-      == ["Ann 1 1 0 3", "Bo 0 1 1 0"]
+    expect standings(tab) == ["Ann 1 1 0 3", "Bo 0 1 1 0"]
   })
 }
 
 test "the players have no button, and nor has a tutor while the game is on" {
   play(() => {
     room = Classroom()
-    address = "/games/{won_game(room)}"
+    address = "/games/{room.won_game()}"
     for player in [copy room.ann, copy room.bo] {
       tab = player.open_tab(address)
       expect tab.is_visible("Practice from here") and not tab.is_visible("Rematch")
@@ -127,7 +125,7 @@ test "a tutor is told that a player can't be given a game, and can press again o
   is_promoted = each(false, true)
   play(() => {
     (room, admin) = (Classroom(), signed_in("admin"))
-    address = "/games/{won_game(room)}"
+    address = "/games/{room.won_game()}"
     if is_promoted {
       admin.send(Server.people.set_role(room.bo_id, :tutor))
       bo = room.bo.open_tab(address)
@@ -139,28 +137,28 @@ test "a tutor is told that a player can't be given a game, and can press again o
     tab = room.tess.open_tab(address)
     tab.click("Rematch")
     expect tab.screen().contains("One of those people isn't a student who can sign in.")
-    expect tab.address() == address and tab.is_visible("Ann won") and game_count(room) == 1
+    expect tab.address() == address and tab.is_visible("Ann won") and room.game_count() == 1
 
     admin.send(Server.people.set_role(room.bo_id, :student))
     admin.send(Server.people.set_disabled(room.bo_id, false))
     wait(5s)
     tab.click("Rematch")
     await_headline(tab, "Bo to move")
-    expect game_count(room) == 2 and not tab.screen().contains("isn't a student")
+    expect room.game_count() == 2 and not tab.screen().contains("isn't a student")
   })
 }
 
 fn check_on_only_rematch(room: Classroom, tab: BrowserTab) {
   await_headline(tab, "Bo to move")
   wait(1m)  // so that a repeated request has arrived too
-  expect game_count(room) == 2 and tab.address() == "/games/{newest_id(room)}"
+  expect room.game_count() == 2 and tab.address() == "/games/{newest_id(room)}"
 }
 
 test "a press makes one game and opens it, whatever the network does" {
   set_time_limit(2m)
   play(() => {
     room = Classroom()
-    tab = room.tess.open_tab("/games/{won_game(room)}")
+    tab = room.tess.open_tab("/games/{room.won_game()}")
     tab.set_network(each(:lost_request(1), :lost_reply(1), :repeat(5s)))
     tab.click("Rematch")
     check_on_only_rematch(room, tab)
@@ -171,12 +169,12 @@ test "a press whose reply is lost opens its game once the connection is back" {
   set_time_limit(2m)
   play(() => {
     room = Classroom()
-    tab = room.tess.open_tab("/games/{won_game(room)}")
+    tab = room.tess.open_tab("/games/{room.won_game()}")
     tab.set_network(:lost_reply(1))
     tab.click("Rematch")
     tab.set_network(:offline)
     wait(each(5s, 2m))
-    expect tab.is_visible("Ann won") and game_count(room) == 2
+    expect tab.is_visible("Ann won") and room.game_count() == 2
     tab.set_network(:ok)
     check_on_only_rematch(room, tab)
   })
@@ -185,7 +183,7 @@ test "a press whose reply is lost opens its game once the connection is back" {
 test "a double click makes one game" {
   play(() => {
     room = Classroom()
-    tab = room.tess.open_tab("/games/{won_game(room)}")
+    tab = room.tess.open_tab("/games/{room.won_game()}")
     tab.double_click("Rematch")
     check_on_only_rematch(room, tab)
   })
@@ -194,7 +192,7 @@ test "a double click makes one game" {
 test "pressing again while the reply or the new screen is on its way makes no more games" {
   play(() => {
     room = Classroom()
-    tab = room.tess.open_tab("/games/{won_game(room)}")
+    tab = room.tess.open_tab("/games/{room.won_game()}")
     tab.set_network(:late_reply(2s))
     tab.click("Rematch")
     tab.set_network(:late_reply(3s), only: newest_id(room))
@@ -241,6 +239,6 @@ test "an old game with an invisible character in a label is refused, with New ga
     tab = open_old_game(room, "a\u{200b}")
     tab.click("Rematch")
     expect tab.is_visible("“a[U+200B]” has an invisible character. Type it again.")
-    expect tab.is_visible("Ann won") and game_count(room) == 1
+    expect tab.is_visible("Ann won") and room.game_count() == 1
   })
 }

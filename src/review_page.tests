@@ -2,8 +2,9 @@
 import test_tabs { css }
 import server/scenarios
 import ../share/board { reversed, straight }
-import ./game_page { await_headline }
+import ./helpers/boards { chain_of_decagons, six_decagons }
 import ./helpers/classroom { Classroom }
+import ./helpers/screens { await_headline }
 import ./main { play }
 import ./moves
 
@@ -61,15 +62,14 @@ test "a student who is looking back stays there as the game goes on, and can't m
 test "the largest game can be played to the end and reviewed" {
   set_time_limit(2m)
   play(() => {
-    decagons = List.filled_by(6, i => List.filled_by(10, side => "e{i}{side}").join(" "))
-    var gluings = List.filled_by(5, i => straight(10 * i + 9, 10 * i + 10))
+    var gluings = chain_of_decagons()
     for i in 0..6 {
       for side in 1..9 by 2 { gluings.push(reversed(10 * i + side, 10 * i + side + 1)) }
     }
 
     gluings.push(reversed(0, 59))
     room = Classroom()
-    id = room.game(decagons.join(","))
+    id = room.game(six_decagons(prefix: "e"))
     room.make_moves(id, gluings)
     tab = room.tess.open_tab("/games/{id}")
     expect tab.count(css(".move")) == 30

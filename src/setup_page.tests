@@ -1,10 +1,10 @@
 import test_tabs { BrowserTab, css }
 import server/scenarios { wait }
 import ../share/board { polygons_from }
-import ./games { secrets }
-import ./helpers/classroom { Classroom }
+import ./games
+import ./helpers/classroom { Classroom, secrets }
+import ./helpers/screens { forecast }
 import ./main { play }
-import ./reach_page { forecast }
 
 with scenarios, test_tabs
 

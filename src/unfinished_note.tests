@@ -1,14 +1,12 @@
 // A note that has been typed, but not added yet.
 import test_tabs { BrowserTab, css }
 import server/scenarios { wait }
-import ./game_page { await_headline }
 import ./helpers/accounts { sign_in_by_form, signed_in }
 import ./helpers/classroom { Classroom }
-import ./helpers/tour
+import ./helpers/screens { await_headline }
 import ./main { play }
 import ./notes
 import ./people
-import ./rematch { game_count, three_squares }
 
 with scenarios, test_tabs
 
@@ -16,8 +14,7 @@ const unfinished = "Bo, reversing c and d here would have held the draw."
 
 // Returns the id of a game that Ann won, and a tab in which Tess has begun a note on its move 2.
 fn begin_note(room: Classroom) -> (Text, BrowserTab) {
-  id = room.game(three_squares, :sphere, :torus)
-  room.make_moves(id, tour.gluings)
+  id = room.won_game()
   tab = room.tess.open_tab("/games/{id}?move=2")
   tab.type("Your note", unfinished)
   (id, tab)
@@ -33,7 +30,7 @@ test "a note that's being written outlasts Rematch, Back and a reload, until it'
     (id, tab) = begin_note(room)
     tab.click("Rematch")
     await_headline(tab, "Bo to move")
-    expect game_count(room) == 2 and tab.browser_messages().is_empty()
+    expect room.game_count() == 2 and tab.browser_messages().is_empty()
 
     tab.back()
     await_headline(tab, "Ann won")

@@ -3,10 +3,12 @@ import calls { ExportCall }
 import server/scenarios { TestClient }
 import ../../share/board { Gluing, polygons_from, straight }
 import ../../share/surface { Target }
+import ../games
 import ../moves
 import ../people
 import ../setup { Assignment }
 import ./accounts { id_of, invited, joined, signed_in }
+import ./boards { three_spheres, three_squares }
 
 // Tess is a tutor, and Ann and Bo are students.
 pub data Classroom {
@@ -83,4 +85,30 @@ pub fn Classroom.finished_square_game(self) -> Text {
   id = @square_game()
   @make_moves(id, [straight(0, 2), straight(1, 3)])
   id
+}
+
+// Ann has the sphere and Bo the torus. She wins 3–0, and the second move is a mistake.
+pub fn Classroom.won_game(self) -> Text {
+  id = @game(three_squares, :sphere, :torus)
+  @make_moves(id, three_spheres)
+  id
+}
+
+// It has no hints, and Tess stops it before any move.
+pub fn Classroom.stopped_game(self, polygons: Str, anns: Target, bos: Target) -> Text {
+  id = @game(polygons, anns, bos, has_hints: false)
+  @tess.send(Server.moves.stop(id))
+  id
+}
+
+pub fn Classroom.game_count(self) -> Int { @tess.send(Server.games.list()).size }
+
+// Each student's target and points, as this person is told them by both queries.
+pub fn secrets(person: TestClient, id: Str) -> List<Text> {
+  game = person.send(Server.games.one(id))
+  expect person.send(Server.games.list()).has(game)
+  game.players.map(it => match it.secret {
+    some(secret) => "{secret.target.name} {secret.points}"
+    none => "hidden"
+  })
 }

@@ -1,22 +1,17 @@
 // A visit to every place where the page shows a name or a label.
 import test_tabs { BrowserTab, css }
 import server/scenarios { wait }
-import ../../share/board { Gluing, straight }
 import ../moves
 import ../notes
 import ./accounts { signed_in }
+import ./boards { three_spheres }
 import ./classroom { Classroom }
-
-// On three squares, these make three spheres, and the second is a mistake.
-pub const gluings: List<Gluing> = [
-  straight(0, 1), straight(4, 5), straight(2, 3), straight(8, 9), straight(6, 7), straight(10, 11),
-]
 
 // Plays a game on three squares with these twelve labels, which the first student wins 3–0, and
 // calls `look` at each stop. The tabs are `width` wide.
 pub fn visit_all(room: Classroom, labels: [Str], width: Int, look: fn(BrowserTab)) {
   id = room.game(labels.chunks(4).map(square => square.join(" ")).join(","), :sphere, :torus)
-  room.make_moves(id, gluings[..4])
+  room.make_moves(id, three_spheres[..4])
   tabs =
     [copy room.ann, copy room.bo, copy room.tess, signed_in("admin")].map(it => it.open_tab("/"))
   [ann, bo, tess, admin] = tabs else never
@@ -43,8 +38,8 @@ pub fn visit_all(room: Classroom, labels: [Str], width: Int, look: fn(BrowserTab
   expect admin.screen().contains("can't be promoted yet")
   look(admin)
 
-  room.ann.send(Server.moves.glue(id, 4, gluings[4]))
-  room.bo.send(Server.moves.glue(id, 5, gluings[5]))
+  room.ann.send(Server.moves.glue(id, 4, three_spheres[4]))
+  room.bo.send(Server.moves.glue(id, 5, three_spheres[5]))
   for author in [copy room.ann, copy room.bo] { author.send(Server.notes.add(id, 2, "Hm")) }
 
   for address in ["/", "/people", "/games/{id}"] {
