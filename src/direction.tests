@@ -5,13 +5,16 @@ import server/scenarios
 import ../share/board { straight }
 import ../share/reading_order { reads }
 import ./games
+import ./helpers/accounts { id_of, joined }
 import ./helpers/classroom { Classroom }
+import ./helpers/screens { standings }
 import ./helpers/tour
 import ./main { play }
 import ./notes
 
 with scenarios, test_tabs
 
+const layla = "\u{644}\u{64a}\u{644}\u{649}"
 const alef = "\u{5d0}"
 const bet = "\u{5d1}"
 const gimel = "\u{5d2}"
@@ -41,11 +44,32 @@ test "a name that has direction controls turns nothing backwards, and is saved a
 
 test "an Arabic name reads from right to left, and keeps its place before a number" {
   play(() => {
-    room = Classroom.named("\u{644}\u{64a}\u{644}\u{649}", "Bo")
+    room = Classroom.named(layla, "Bo")
     id = room.game("1 2 3 4")
     room.make_moves(id, [straight(0, 2)])
     expect read_all(room.bo.open_tab("/games/{id}"), ".gluing")
       == ["\u{649}\u{644}\u{64a}\u{644}: 1 to 3, straight"]
+  })
+}
+
+test "an Arabic name is found by searching past games, the standings and New game's students" {
+  play(() => {
+    room = Classroom()
+    _ = room.finished_square_game()
+    laylas = joined(layla, mailbox: "layla")
+    _ = Classroom { ..room, bo: laylas, bo_id: id_of("layla", room.tess) }.finished_square_game()
+    drawn = reads(layla)
+
+    tab = room.tess.open_tab("/")
+    expect tab.count(css(".past tbody tr")) == 2 and standings(tab).size == 3
+    tab.type(css(".past [type=search]"), layla)
+    expect read_all(tab, ".past td:first-child") == ["Ann vs {drawn}"]
+    tab.type(css(".standings [type=search]"), layla)
+    expect standings(tab).map(row => reads(row)) == ["{drawn} 0 0 1 0"]
+
+    tab.click("New game")
+    tab.type("Student who moves first", layla)
+    expect read_all(tab, "[role=option]") == ["{drawn} (layla@example.com)"]
   })
 }
 
@@ -90,7 +114,7 @@ fn outline(line: Str) -> Text {
 test "on every screen, the page's own words keep their order around any name or label" {
   set_time_limit(3m)
   (anns, bos, tutors) = each(
-    ("\u{644}\u{64a}\u{644}\u{649}", "{dalet}{bet}", "{gimel}\u{661}"),
+    (layla, "{dalet}{bet}", "{gimel}\u{661}"),
     ("\u{42f}\u{202e}", "\u{2069}\u{202e}\u{42e}", "\u{42d}\u{2067}\u{202b}\u{200f}"),
   )
 

@@ -1,11 +1,11 @@
 // Playing a game through the page, with a tab for each person.
-import test_tabs { css }
+import test_tabs { css, open_tab }
 import server/scenarios { becomes_true, kill, start, wait }
 import ../share/board { reversed, straight }
 import ./games
-import ./helpers/accounts { joined }
+import ./helpers/accounts { joined, sign_in_by_form }
 import ./helpers/classroom { Classroom }
-import ./helpers/screens { await_headline, glue_by_hand }
+import ./helpers/screens { await_headline, glue_by_hand, reaches }
 import ./main { play }
 
 with scenarios, test_tabs
@@ -57,6 +57,47 @@ test "a tutor's screen covers the secrets until they ask, and stopping reveals t
     tess.click("Stop it")
     await_headline(bo, "Stopped by a tutor")
     expect bo.texts(css(".target")) == ["Torus", "Sphere"] and not bo.is_visible("Edge c")
+  })
+}
+
+test "a game that's stopped before any move has no replay, and takes a note on its start" {
+  play(() => {
+    room = Classroom()
+    address = "/games/{room.square_game()}"
+    (tess, bo) = (room.tess.open_tab(address), room.bo.open_tab(address))
+    tess.click("Stop the game")
+    tess.click("Cancel")
+    expect tess.texts(css("h1")) == ["Ann to move"]
+    tess.click("Stop the game")
+    tess.click("Stop it")
+
+    await_headline(bo, "Stopped by a tutor")
+    expect reaches(bo) == ["Within reach", "Within reach"] and bo.is_visible("Forecast: A draw")
+    expect bo.count(css(".replay, .moves")) == 0
+    bo.type("Your note", "We never began.")
+    bo.click("Add to the start")
+    expect bo.texts(css(".note :is(.about > *, p)")) == ["Student", "Start", "We never began."]
+  })
+}
+
+test "a game waits for a student who has been disabled, who plays on once they're enabled" {
+  play(() => {
+    room = Classroom()
+    id = room.square_game()
+    room.make_moves(id, [straight(0, 2)])
+    tess = room.tess.open_tab("/people")
+    tess.click("Disable bo@example.com")
+    (ann, bo) = (room.ann.open_tab("/games/{id}"), open_tab("/games/{id}", browser: "phone"))
+    sign_in_by_form(bo, "bo", "a-password")
+    expect bo.is_visible("That account has been disabled.")
+    expect ann.is_visible("Bo to move") and ann.is_visible("Waiting for Bo…")
+
+    tess.click("Enable bo@example.com")
+    sign_in_by_form(bo, "bo", "a-password")
+    await_headline(bo, "Your turn")
+    glue_by_hand(bo, "b", "d", "Reversed: Klein bottle")
+    await_headline(bo, "You won")
+    await_headline(ann, "Bo won")
   })
 }
 

@@ -70,6 +70,31 @@ test "polygons that are glued together are listed as one piece" {
   })
 }
 
+test "the last gluing of two octagons makes a triple torus, or has six cross-caps" {
+  set_time_limit(2m)
+  play(() => {
+    tab = joined("ann").open_tab("/practice?polygons=a+b+c+d+e+f+g+h,i+j+k+l+m+n+o+p")
+    for pair in "a c, b d, e g, f i, j l, k m, o p".split(',') {
+      labels = pair.words().list()
+      for label in labels { tab.click("Edge {label}") }
+      tab.click("Glue {labels[0]} to {labels[1]}")
+    }
+
+    expect tab.texts(css(".piece .name")) == ["Double torus with 2 holes"]
+    expect tab.texts(css(".sum")) == ["3 corners − 9 edges + 2 faces = −4"]
+
+    for label in ["h", "n"] { tab.click("Edge {label}") }
+    for (choice, sidedness) in [
+      ("Straight: Triple torus", "Two-sided"),
+      ("Reversed: 6-cross-cap surface", "One-sided"),
+    ] {
+      tab.click(choice)
+      expect tab.texts(css(".piece .badge")) == [sidedness, "Closed"]
+      expect tab.texts(css(".sum")) == ["2 corners − 8 edges + 2 faces = −4"]
+    }
+  })
+}
+
 test "someone sets out their own polygons, and is told what's wrong with them" {
   play(() => {
     tab = joined("ann").open_tab("/practice")

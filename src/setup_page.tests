@@ -115,6 +115,35 @@ test "a tutor's polygons are still there when they come back from inviting a stu
   })
 }
 
+fn check_octagon_with_no_targets(tab: BrowserTab) {
+  expect tab.texts(css(".word")) == ["a b c d e f g h"]
+  expect tab.count(css(".target[aria-pressed=true]")) == 0 and forecast(tab) == ""
+}
+
+test "setting a game again brings only its polygons, and targets don't outlast Back or a reload" {
+  play(() => {
+    room = Classroom()
+    tab = room.tess.open_tab("/games/{room.stopped_game("a b c d e f g h", :torus, :sphere)}")
+    expect tab.is_visible("Hints off")
+    tab.click("Set these again")
+    check_octagon_with_no_targets(tab)
+    expect tab.value("Student who moves first") == ""
+      and tab.value("Student who moves second") == ""
+    expect tab.is_checked("Hints")
+
+    choose_targets(tab, "Sphere", "Klein bottle")
+    expect tab.is_visible("Forecast: A draw")
+    tab.click("Guide")
+    tab.back()
+    check_octagon_with_no_targets(tab)
+
+    choose_targets(tab, "Sphere", "Klein bottle")
+    expect tab.is_visible("Forecast: A draw")
+    tab.reload()
+    check_octagon_with_no_targets(tab)
+  })
+}
+
 test "a student isn't offered the form, and can't open it" {
   play(() => {
     tab = Classroom().ann.open_tab("/")

@@ -45,6 +45,23 @@ test "a note that's being written outlasts Rematch, Back and a reload, until it'
   })
 }
 
+test "one that comes back after a reload says so, and can be discarded" {
+  play(() => {
+    room = Classroom()
+    id = room.finished_square_game()
+    tab = room.tess.open_tab("/games/{id}")
+    tab.type("Your note", "Half a thought")
+    tab.reload()
+    expect tab.value("Your note") == "Half a thought"
+    expect tab.screen().contains("You typed this earlier, and it hasn't been saved.")
+
+    tab.click("Discard")
+    expect tab.value("Your note") == ""
+    tab.reload()
+    expect tab.value("Your note") == "" and saved_notes(room, id).is_empty()
+  })
+}
+
 test "it isn't carried to the rematch, or shown to the next person at the computer" {
   play(() => {
     (id, tab) = begin_note(Classroom())
