@@ -4,6 +4,7 @@
 // This is done in the text, since <bdi> can't go in a title or a dialog's question, and since a
 // name can break out of one with U+2069 or U+2029.
 import unicode
+import ./characters { is_drawn }
 
 // Vietnamese, Hebrew and Thai need no more on a letter, and a taller pile covers the next line.
 const max_marks = 3
@@ -48,10 +49,6 @@ fn based(text: Str) -> Text {
   }
 
   text
-}
-
-fn is_drawn(char: Char) -> Bool {
-  not may_steer(char) and not unicode.is_default_ignorable(char)
 }
 
 fn is_mark(char: Char) -> Bool { unicode.category(char) is :nonspacing_mark | :enclosing_mark }

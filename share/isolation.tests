@@ -1,14 +1,5 @@
+import ./characters { chars_with }
 import ./reading_order { reads }
-
-fn chars_with(property: Str) -> List<Char> {
-  ranges = unicode.property_ranges(property) else panic("no such property")
-  ranges.chunks(2).list().flat_map(range => {
-    List.filled_by(
-      range[1] - range[0] + 1,
-      i => Char.of(range[0] + i) else panic("not a character"),
-    )
-  })
-}
 
 test "no control, direction mark or line break gets through" {
   for char in chars_with(each("Bidi_Control", "Cc", "Zl", "Zp")) {
@@ -16,6 +7,10 @@ test "no control, direction mark or line break gets through" {
     expect isolated("Cy{char}Lee") == if char.is_space() { "Cy Lee" } else { "CyLee" }
     expect reads("{isolated("{char}\u{5d0}\u{5d1}{char}")}: 1 to 3") == "\u{5d1}\u{5d0}: 1 to 3"
   }
+}
+
+test "whatever is left out for steering doesn't count as drawn" {
+  expect chars_with(each("Bidi_Control", "Cc", "Zl", "Zp")).all(char => not is_drawn(char))
 }
 
 test "each letter and digit of a right-to-left script is isolated" {

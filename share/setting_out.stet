@@ -1,6 +1,7 @@
 // What a tutor may set out. The page asks as they type, and the server asks again.
 import unicode
 import ./board { Polygon, count_edges, max_polygons }
+import ./characters { is_invisible }
 import ./isolation { isolated }
 import ./surface { Target }
 
@@ -54,10 +55,6 @@ pub fn problem_with_label(label: Str) -> Text? {
   }
 
   "“{isolated(spelled)}” has an invisible character. Type it again."
-}
-
-pub fn is_invisible(char: Char) -> Bool {
-  unicode.category(char) is :control or unicode.is_default_ignorable(char)
 }
 
 spec fn have_visible_labels(polygons: [Polygon]) -> Bool {

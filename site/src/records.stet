@@ -1,8 +1,7 @@
 // Adds up each student's finished games.
 import fields
-import unicode
+import ../../share/characters { as_seen }
 import ../../share/game_view { GameView }
-import ../../share/setting_out { is_invisible }
 import ../../src/people { Person }
 
 pub data Record {
@@ -53,16 +52,4 @@ pub fn with_addresses(records: [Record], everyone: [Person]) -> List<Record> {
     is_shared = name_counts.get(as_seen(record.name)) is some(count) and count > 1
     if is_shared { Record { ..record, email: emails.get(record.id) } } else { record }
   })
-}
-
-// Leaves out the differences between names that nobody can see. `unicode.name_key` would ignore
-// capitals too. Composing comes last, since an invisible character can part a letter from its
-// accent.
-fn as_seen(name: Str) -> Text {
-  var visible = ""
-  for char in name.chars {
-    if char.is_space() or not is_invisible(char) { visible.push_char(char) }
-  }
-
-  unicode.nfc(unicode.words(visible).join(" "))
 }

@@ -1,5 +1,6 @@
 import random
 import unicode
+import ../../share/characters { chars_with }
 
 // No two of these are the same name. Each is in composed form, with single spaces.
 const names: List<Text> = [
@@ -15,23 +16,14 @@ const names: List<Text> = [
   "",
 ]
 
-fn chars_with(property: Str) -> List<Char> {
-  ranges = unicode.property_ranges(property) else panic("no such property")
-
-  // Only the start of each range is taken, so that one huge range doesn't crowd out the rest.
-  ranges.chunks(2).list().flat_map(range => {
-    List.filled_by(
-      min(range[1] - range[0] + 1, 40),
-      i => Char.of(range[0] + i) else panic("not a character"),
-    )
-  })
-}
-
 // The same name as someone else might type it.
 fn retyped(name: Str, edit rng: random.Rng) -> Text {
   spaces = chars_with("White_Space")
-  invisible =
-    (chars_with("Cc") + chars_with("Default_Ignorable_Code_Point")).filter(it => not spaces.has(it))
+
+  // Only the start of each range is taken, so that one huge range doesn't crowd out the rest.
+  invisible = ["Cc", "Default_Ignorable_Code_Point"]
+    .flat_map(property => chars_with(property, most_per_range: 40))
+    .filter(it => not spaces.has(it))
   spelled = if rng.below(2) == 0 { unicode.nfd(name) } else { Text(name) }
   var typed = ""
   for char in "{" ".repeat(rng.below(2))}{spelled}{" ".repeat(rng.below(2))}".chars {
