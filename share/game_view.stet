@@ -1,16 +1,17 @@
 // A game as one person is allowed to see it.
 import ./board { Board }
+import ./isolation { Name }
 import ./scoring { Status }
 import ./surface { Target }
 
 // The points are as secret as the target, since a point would say what the target is.
 pub data Secret { target: Target, points: Int }
 
-pub data Player { id: Text, name: Text, is_me: Bool, secret: Secret? }
+pub data Player { id: Text, name: Name, is_me: Bool, secret: Secret? }
 
 pub data GameView {
   key id: Text,
-  tutor: Text,
+  tutor: Name,
   players: [Player; 2],  // by seat
   board: Board,
   status: Status,

@@ -1,19 +1,35 @@
-// People choose names and labels, so one may hold anything. Pass each through here as it's put on
-// the page, or into a message. An ordinary left-to-right one comes back unchanged.
+// People choose names and labels, so one may hold anything. The two types here isolate themselves
+// whenever they're put on the page or into a string, so that they can't reorder or cover what's
+// around them. An ordinary left-to-right one is unchanged. `Str(name)` is the text as it was typed,
+// and so is what the server sends.
 //
 // This is done in the text, since <bdi> can't go in a title or a dialog's question, and since a
 // name can break out of one with U+2069 or U+2029.
 import unicode
 import ./characters { is_drawn }
 
+pub type Name = distinct Text
+
+Name is Shown {
+  fn text(self) -> Text { isolated(Str(self)) }
+}
+
+// The name with all its marks, for a box that clips them.
+pub fn Name.in_full(self) -> Text { isolated_in_full(Str(self)) }
+
+// A label, or a word that was meant to be one.
+pub type EdgeLabel = distinct Text
+
+EdgeLabel is Shown {
+  fn text(self) -> Text { isolated(Str(self)) }
+}
+
 // Vietnamese, Hebrew and Thai need no more on a letter, and a taller pile covers the next line.
 const max_marks = 3
 
-// The text in a form that can't reorder or cover what's around it.
-pub fn isolated(text: Str) -> Text { isolated_in_full(without_piles(text)) }
+fn isolated(text: Str) -> Text { isolated_in_full(without_piles(text)) }
 
-// The same with all its marks, for a box that clips them.
-pub fn isolated_in_full(text: Str) -> Text {
+fn isolated_in_full(text: Str) -> Text {
   plain = based(unicode.trim(without_steering(text)))
   if plain.chars.any(is_in_right_to_left_block) { "\u{2068}{plain}\u{2069}" } else { plain }
 }

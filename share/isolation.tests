@@ -1,6 +1,12 @@
 import ./characters { chars_with }
 import ./reading_order { reads }
 
+test "a name or a label is isolated in a string, and is otherwise as it was typed" {
+  (typed, shown) = ("\u{5d0}\u{202e}", "\u{2068}\u{5d0}\u{2069}")
+  expect "{Name(typed)}" == shown and "{EdgeLabel(typed)}" == shown
+  expect Str(Name(typed)) == typed and Str(EdgeLabel(typed)) == typed
+}
+
 test "no control, direction mark or line break gets through" {
   for char in chars_with(each("Bidi_Control", "Cc", "Zl", "Zp")) {
     expect isolated("{char}Cy{char}") == "Cy"

@@ -2,7 +2,7 @@
 import unicode
 import ./board { Polygon, count_edges, max_polygons }
 import ./characters { is_invisible }
-import ./isolation { isolated }
+import ./isolation { EdgeLabel }
 import ./surface { Target }
 
 // Why a game can't be played on these polygons, or none if it can.
@@ -29,7 +29,7 @@ pub fn problem_with(polygons: [Polygon]) -> Text? {
       if problem_with_label(label) is some(problem) { return problem }
       composed = unicode.nfc(label)
       if seen.has(composed) {
-        return "Two edges are labeled {isolated(label)}. Give each edge its own label."
+        return "Two edges are labeled {EdgeLabel(label)}. Give each edge its own label."
       }
 
       seen.add(composed)
@@ -54,7 +54,7 @@ pub fn problem_with_label(label: Str) -> Text? {
     spelled.add(if is_invisible(char) { "[U+{Int(char).hex(4).upper_ascii()}]" } else { "{char}" })
   }
 
-  "“{isolated(spelled)}” has an invisible character. Type it again."
+  "“{EdgeLabel(spelled)}” has an invisible character. Type it again."
 }
 
 spec fn have_visible_labels(polygons: [Polygon]) -> Bool {

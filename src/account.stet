@@ -2,6 +2,7 @@
 import calls
 import server/backend { Password, Session, User }
 import server/store
+import ../share/isolation { Name }
 import ../share/joining { anyone_may_join }
 import ./account_mail
 import ./roles { Role }
@@ -10,9 +11,9 @@ import ./state { database, State }
 pub type UserName = state.UserName
 pub type Names = store.Table<Text, UserName>
 
-pub fn name_of(names: Names, user_id: Str) -> Text { names.get(user_id) else "" }
+pub fn name_of(names: Names, user_id: Str) -> Name { Name(names.get(user_id) else "") }
 
-export query my_name(user: User, db: State) -> Text { name_of(db.names, user.id) }
+export query my_name(user: User, db: State) -> Name { name_of(db.names, user.id) }
 
 export query is_tutor(user: User) -> Bool { user.role >= Role.tutor.rank() }
 export query is_admin(user: User) -> Bool { user.role >= Role.admin.rank() }

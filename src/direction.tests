@@ -30,7 +30,7 @@ test "a name that has direction controls turns nothing backwards, and is saved a
     room = Classroom.named(name, "Ann")
     id = room.finished_square_game()
     room.ann.send(Server.notes.add(id, 1, "Hm"))
-    expect room.bo.send(Server.games.one(id)).players[0].name == name
+    expect Str(room.bo.send(Server.games.one(id)).players[0].name) == name
 
     tab = room.bo.open_tab("/games/{id}?move=1")
     expect read_all(tab, "h1") == ["Cy won"]

@@ -98,7 +98,7 @@ test "names that differ only in spaces, invisible characters or composition are 
     id = room.finished_square_game()
     shown = room.tess.open_tab("/").texts(css(".standings td .muted"))
     expect shown == if are_namesakes { ["ann@example.com", "bo@example.com"] } else { [] }
-    expect room.tess.send(Server.games.one(id)).players.map(it => it.name) == [one, other]
+    expect room.tess.send(Server.games.one(id)).players.map(it => Text(it.name)) == [one, other]
     expect not room.ann.open_tab("/").received_text().contains("bo@")
     expect not room.bo.open_tab("/").received_text().contains("ann@")
   })

@@ -1,6 +1,7 @@
 // What tutors and students say about a game's moves, once it's over.
 import calls
 import server/backend { Tx, User }
+import ../share/isolation { Name }
 import ./access
 import ./account
 import ./promises { is_players_note, is_removable, is_visible }
@@ -11,7 +12,7 @@ pub type NoteText = state.NoteText
 pub data NoteView {
   key id: Text,
   move: Size,
-  author: Text,
+  author: Name,
   is_by_player: Bool,  // If not, its author was a tutor when they wrote it.
   text: Text,
   written_at: Moment,

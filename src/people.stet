@@ -8,7 +8,7 @@ import calls
 import server/backend { After, Staff, Tx }
 import server/members
 import server/password_reset
-import ../share/isolation { isolated }
+import ../share/isolation { Name }
 import ./access
 import ./account
 import ./account { UserName }
@@ -32,7 +32,7 @@ pub fn add_first_admin() {
 
 pub data Person {
   key id: Text,
-  name: Text,
+  name: Name,
   email: Text,
   role: Role,
   is_invited: Bool,
@@ -96,7 +96,7 @@ fn give_role(staff: Staff, db: State, edit tx: Tx, id: Str, role: Role) {
   // their opponent.
   is_promotion = tx.members.get(id) is some(member) and role.rank() > member.role
   if is_promotion and access.has_game_on(db, id) {
-    name = isolated(account.name_of(db.names, id))
+    name = account.name_of(db.names, id)
     fail calls.invalid("{name} can't be promoted yet. Their games must finish or be stopped first.")
   }
 

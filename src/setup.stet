@@ -4,6 +4,7 @@ import server/backend { Staff, Tx, User }
 import server/members { Member }
 import server/private_rows { Private }
 import ../share/board { Board, Polygon }
+import ../share/isolation { Name }
 import ../share/setting_out
 import ../share/surface { Target }
 import ./access
@@ -14,7 +15,7 @@ import ./roles { Role }
 import ./state { database, Game, State, Targets }
 
 // Two students may have the same name, so a tutor sees their addresses too.
-pub data Student { key id: Text, name: Text, email: Text }
+pub data Student { key id: Text, name: Name, email: Text }
 
 pub data Assignment { student_id: Text, target: Target }
 

@@ -1,7 +1,6 @@
 // Draws a board's polygons, and lets someone pick their free edges.
 import unicode
 import ../../share/board { Board }
-import ../../share/isolation { isolated }
 import ./diagram { MarkedEdge, diagrams, move_hue, piece_hue }
 import ./geometry { Side }
 
@@ -76,13 +75,13 @@ view EdgeView(
     <path class="line" d={side.path()}/>
     <text
       class="label"
-      class.long={edge.label.char_count() > 1}
-      class.broad={breadth(edge.label) + breadth(edge.seam?.partner else "") > 4}
+      class.long={Str(edge.label).char_count() > 1}
+      class.broad={breadth(Str(edge.label)) + breadth(Str(edge.seam?.partner else "")) > 4}
       transform="translate({side.label.text()})"
     >
-      {isolated(edge.label)}
+      {edge.label}
       if edge.seam is some(seam) {
-        <tspan class="partner" dy="4">{isolated(seam.partner)}</tspan>
+        <tspan class="partner" dy="4">{seam.partner}</tspan>
       }
     </text>
     if edge.seam is some(seam) {
@@ -101,7 +100,7 @@ view EdgeView(
         d="{side.path()} M {side.middle.text()} L {side.label.text()}"
         role="button"
         tabindex="0"
-        aria-label="Edge {edge.label}"
+        aria-label="Edge {Str(edge.label)}"
         aria-pressed={is_picked}
         on.click={on.pick()}
         on.keydown.enter={on.pick()}

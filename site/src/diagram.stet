@@ -1,15 +1,21 @@
 // What to write on a board's polygons: their names, their arrows and their corners' numbers.
 import ../../share/board { Board, Gluing }
-import ../../share/isolation { isolated }
+import ../../share/isolation { EdgeLabel }
 import ../../share/surface { Surface }
 import ../../share/topology { Piece, Topology }
 
 // One side of a gluing. The two sides' arrows show which ends meet. `letter` is what both are
 // called in an edge word.
-pub data Seam { move: Int, partner: Text, letter: Text, is_backward: Bool }
+pub data Seam { move: Int, partner: EdgeLabel, letter: EdgeLabel, is_backward: Bool }
 
 // `corner` is the number on the corner where the edge starts. Merged corners share one.
-pub data MarkedEdge { number: Size, label: Text, seam: Seam?, corner: Int, is_corner_merged: Bool }
+pub data MarkedEdge {
+  number: Size,
+  label: EdgeLabel,
+  seam: Seam?,
+  corner: Int,
+  is_corner_merged: Bool,
+}
 
 // Polygons in one piece have the same `piece`.
 pub data Diagram { name: Text, piece: Int, edges: List<MarkedEdge> }
@@ -36,7 +42,7 @@ pub fn diagrams(board: Board) -> List<Diagram> {
   drawn
 }
 
-fn seam_at(edge: Int, gluings: [Gluing], labels: [Text]) -> Seam? {
+fn seam_at(edge: Int, gluings: [Gluing], labels: [EdgeLabel]) -> Seam? {
   position = try gluings.find_where(gluing => gluing.has(edge))
   Gluing { first, second, twist } = gluings[position]
   Seam {
@@ -48,15 +54,15 @@ fn seam_at(edge: Int, gluings: [Gluing], labels: [Text]) -> Seam? {
 }
 
 // Every edge's label, by its number.
-pub fn labels_of(board: Board) -> List<Text> {
-  board.polygons.flat_map(polygon => polygon.map(label => Text(label)))
+pub fn labels_of(board: Board) -> List<EdgeLabel> {
+  board.polygons.flat_map(polygon => polygon.map(label => EdgeLabel(label)))
 }
 
 // The polygon as a textbook would write it, such as "a b a⁻¹ b⁻¹".
 pub fn Diagram.word(self) -> Text { @edges.map(edge => edge.letter()).join(" ") }
 
 fn MarkedEdge.letter(self) -> Text {
-  letter = as_letter(isolated(@seam?.letter else @label))
+  letter = as_letter("{@seam?.letter else @label}")
   if @seam?.is_backward == true { "{letter}⁻¹" } else { letter }
 }
 

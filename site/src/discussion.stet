@@ -4,7 +4,6 @@ import editing { Draft }
 import icons { Icon }
 import widgets/dialog
 import widgets/relative_time { RelativeTime }
-import ../../share/isolation { isolated }
 import ../../src/notes { NoteText, NoteView }
 import ./layout { IconButton }
 
@@ -52,11 +51,7 @@ pub view Discussion(game_id: Str, written: [NoteView], position: Size, on.go: In
 }
 
 view NoteRow(game_id: Str, note: NoteView, is_current: Bool, on.go) {
-  live removal = if note.is_mine {
-    "Remove your note"
-  } else {
-    "Remove {isolated(note.author)}'s note"
-  }
+  live removal = if note.is_mine { "Remove your note" } else { "Remove {note.author}'s note" }
 
   fn remove() {
     if await dialog.confirm("{@removal}?", accept: "Remove", is_destructive: true) {
@@ -77,7 +72,7 @@ view NoteRow(game_id: Str, note: NoteView, is_current: Bool, on.go) {
     <div class="written">
       <p>{note.text}</p>
       <small class="has-names">
-        "{isolated(note.author)} · " <RelativeTime at={note.written_at} is_past={true}/>
+        "{note.author} · " <RelativeTime at={note.written_at} is_past={true}/>
       </small>
     </div>
     if note.may_remove {

@@ -5,7 +5,6 @@ import widgets/dialog
 import widgets/shortcuts { Command }
 import ../../share/board { Board }
 import ../../share/game_view { GameView }
-import ../../share/isolation { isolated }
 import ../../share/review { Review }
 import ../../src/account
 import ../../src/games
@@ -65,7 +64,7 @@ view OpenGame(game: GameView, written: [NoteView], is_tutor: Bool, edit move: Si
       <hgroup>
         <h1 aria-live="polite">{headline(game)}</h1>
         <p>
-          <span>"{progress(game)} · Set by {isolated(game.tutor)}"</span>
+          <span>"{progress(game)} · Set by {game.tutor}"</span>
           " · "
           <span>
             if game.has_hints { "Hints on" } else { "Hints off" }
@@ -87,7 +86,7 @@ view OpenGame(game: GameView, written: [NoteView], is_tutor: Bool, edit move: Si
           "You're looking back. Return to the game"
         </button>
       } else if game.status is :to_move(seat) and not game.is_my_turn() {
-        <p class="in-place-of-prompt muted">"Waiting for {isolated(@players[seat].name)}…"</p>
+        <p class="in-place-of-prompt muted">"Waiting for {@players[seat].name}…"</p>
       }
       if @made > 0 {
         <ReplayBar steps={@steps} players={@players} position={@position} on.go={go_to(value)}/>

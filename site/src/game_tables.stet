@@ -3,7 +3,6 @@ import fields
 import extra/data_table { DataTable, column }
 import widgets/relative_time { RelativeTime }
 import ../../share/game_view { GameView }
-import ../../share/isolation { isolated }
 import ../../src/people
 import ./records { Record, with_addresses }
 import ./scoreboard { headline, pairing }
@@ -62,7 +61,7 @@ pub view Standings(records: List<Record>) {
   <DataTable table={@table} label="Standings">
     view cell(record, field) {
       if field == "name" {
-        {isolated(record.name)}
+        {record.name}
         if record.email is some(email) { <div class="muted">{email}</div> }
       } else {
         "{@table.cell_text(record, field)}"

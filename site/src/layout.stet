@@ -4,7 +4,6 @@ import icons { Icon }
 import router
 import widgets/dialog
 import widgets/tooltips
-import ../../share/isolation { isolated }
 import ../../src/account
 import ./sign_in { SignInAgain }
 
@@ -54,7 +53,7 @@ pub view Shell(children: view()) in Layout {
       </nav>
       <div class="row">
         <a class="row account" href="/account" aria-label="Your account">
-          <Avatar name={@name}/><span class="wide-only">{isolated(@name)}</span>
+          <Avatar name={Str(@name)}/><span class="wide-only">{@name}</span>
         </a>
         <IconButton label="Sign out" on.click={Server.sign_out("/")}>
           <Icon name={icons.log_out}/>

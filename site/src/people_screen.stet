@@ -1,5 +1,4 @@
 // The tutors' list of accounts. For anyone else the query is refused, and they get the error page.
-import ../../share/isolation { isolated }
 import ../../src/account
 import ../../src/people { Person }
 import ../../src/roles { Role }
@@ -42,7 +41,7 @@ view PeopleScreen() at "/people" in Shell {
 view PersonRow(person: Person, is_admin: Bool) {
   <li tabindex="-1">
     <div>
-      "{isolated(person.name)} ({person.email})"
+      "{person.name} ({person.email})"
       <small>
         {person.role.name}
         if person.is_invited { ", invited" }

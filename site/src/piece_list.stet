@@ -1,7 +1,6 @@
 // What each of a board's pieces is, with the sum that names it.
 import ../../share/board { Board }
 import ../../share/game_view { Player }
-import ../../share/isolation { isolated }
 import ../../share/scoring
 import ../../share/topology { Piece, Topology }
 import ./diagram { piece_hue, polygon_names, sidedness, signed }
@@ -49,7 +48,7 @@ pub view PointBadges(piece: Piece, players: [Player]) {
   for seat, player in players key seat {
     if player.secret is some(secret) and scoring.scores(piece, secret.target) {
       <span class="badge success">
-        "Point for {if player.is_me { "you" } else { isolated(player.name) }}"
+        "Point for {if player.is_me { "you" } else { "{player.name}" }}"
       </span>
     }
   }

@@ -1,7 +1,7 @@
 // Polygons as people type them: a line of labels for each, with commas between them in an address.
 import unicode
 import ../../share/board { Label, Polygon, max_sides, min_sides }
-import ../../share/isolation { isolated }
+import ../../share/isolation { EdgeLabel }
 import ../../share/setting_out
 
 pub table Preset | title: Str       | polygons: Str {
@@ -22,7 +22,7 @@ pub fn read_lines(lines: [Text]) -> Reading {
     for word in words_in(line) {
       if setting_out.problem_with_label(word) is some(problem) { return :wrong(problem) }
       label = Label.of(word)
-        else return :wrong("“{isolated(word)}” is too long. A label has 1 to 3 characters.")
+        else return :wrong("“{EdgeLabel(word)}” is too long. A label has 1 to 3 characters.")
       labels.push(label)
     }
 

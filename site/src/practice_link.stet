@@ -8,7 +8,7 @@ import ./polygon_text { join_lines, lines_in, spare_labels, words_in }
 pub fn address_of(board: Board) -> Href {
   // An old game may have labels that Practice refuses, and retyping one would clear the gluings.
   is_allowed = setting_out.problem_with(board.polygons) is none
-  labels = if is_allowed { labels_of(board) } else { spare_labels([], board.edge_count()) }
+  labels = if is_allowed { typed_labels(board) } else { spare_labels([], board.edge_count()) }
 
   sides = board.sides()
   polygons =
@@ -22,7 +22,7 @@ pub fn read_gluings(polygons: [Polygon], gluings: Str) -> Board? {
   var board = Board(polygons)
   if gluings.is_blank() { return board }
 
-  labels = labels_of(board)
+  labels = typed_labels(board)
   for line in lines_in(gluings) {
     [first, second, twist] = words_in(line) else return none
     board = try board.glued(Gluing {
@@ -34,3 +34,6 @@ pub fn read_gluings(polygons: [Polygon], gluings: Str) -> Board? {
 
   board
 }
+
+// An address is read back, so it has each label just as it was typed.
+fn typed_labels(board: Board) -> List<Text> { labels_of(board).map(label => Text(label)) }

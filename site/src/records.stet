@@ -2,11 +2,12 @@
 import fields
 import ../../share/characters { as_seen }
 import ../../share/game_view { GameView }
+import ../../share/isolation { Name }
 import ../../src/people { Person }
 
 pub data Record {
   key id: Text,
-  name: Text,
+  name: Name,
   email: Text? = none,
   is_me: Bool,
   won: Int = 0,
@@ -45,11 +46,11 @@ pub fn with_addresses(records: [Record], everyone: [Person]) -> List<Record> {
   for person in everyone {
     if person.role is not :student and not listed.has(person.id) { continue }
     emails[person.id] = person.email
-    name_counts.get_or_insert(as_seen(person.name), 0) += 1
+    name_counts.get_or_insert(as_seen(Str(person.name)), 0) += 1
   }
 
   records.map(record => {
-    is_shared = name_counts.get(as_seen(record.name)) is some(count) and count > 1
+    is_shared = name_counts.get(as_seen(Str(record.name))) is some(count) and count > 1
     if is_shared { Record { ..record, email: emails.get(record.id) } } else { record }
   })
 }

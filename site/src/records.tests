@@ -43,7 +43,7 @@ test "students get their addresses just when they share a name, however each typ
   for i, number in chosen {
     everyone.push(Person {
       id: "{i}",
-      name: retyped(names[number], edit rng),
+      name: Name(retyped(names[number], edit rng)),
       email: "{i}@example.com",
       role: :student,
       is_invited: false,
@@ -58,4 +58,10 @@ test "students get their addresses just when they share a name, however each typ
     expect record.email == if is_shared { some(everyone[i].email) } else { none }
     expect record.name == everyone[i].name
   }
+}
+
+test "the standings are searched and sorted by each name as it was typed" {
+  typed = " \u{5d0}\u{202e}"
+  name = fields.values(Record { id: "1", name: Name(typed), is_me: false })[1]
+  expect name.text == typed and name.value == :text(typed)
 }

@@ -3,7 +3,6 @@ import icons { Icon }
 import ../../share/board { Board }
 import ../../share/forecasts { Forecast }
 import ../../share/game_view { Player }
-import ../../share/isolation { isolated }
 import ../../share/review { Review }
 import ./diagram { move_hue }
 import ./layout { IconButton }
@@ -66,7 +65,7 @@ pub view ForecastLine(forecast: Forecast?, players: [Player]) {
     <strong>
       match forecast {
         some(:win(seat)) if players[seat].is_me => "You win"
-        some(:win(seat)) => "{isolated(players[seat].name)} wins"
+        some(:win(seat)) => "{players[seat].name} wins"
         some(:draw) => "A draw"
         none => "Too early to tell"
       }
@@ -117,7 +116,7 @@ pub view MoveList(
 }
 
 fn whose(player: Player) -> Text {
-  if player.is_me { "your" } else { "{isolated(player.name)}'s" }
+  if player.is_me { "your" } else { "{player.name}'s" }
 }
 
-fn mover(step: Step, players: [Player]) -> Text { isolated(players[(step.number - 1) % 2].name) }
+fn mover(step: Step, players: [Player]) -> Text { "{players[(step.number - 1) % 2].name}" }

@@ -2,7 +2,6 @@
 import avatar { Avatar }
 import ../../share/board { Board }
 import ../../share/game_view { GameView, Player }
-import ../../share/isolation { isolated, isolated_in_full }
 import ../../share/reach
 import ../../share/scoring { Status }
 import ../../share/surface { Target }
@@ -12,17 +11,15 @@ import ./sketches { SecretSketch, SurfaceSketch }
 pub fn headline(game: GameView) -> Text {
   match game.status {
     :to_move(seat) if game.players[seat].is_me => "Your turn"
-    :to_move(seat) => "{isolated(game.players[seat].name)} to move"
+    :to_move(seat) => "{game.players[seat].name} to move"
     :won(seat) if game.players[seat].is_me => "You won"
-    :won(seat) => "{isolated(game.players[seat].name)} won"
+    :won(seat) => "{game.players[seat].name} won"
     :drawn => "A draw"
     :stopped => "Stopped by a tutor"
   }
 }
 
-pub fn pairing(game: GameView) -> Text {
-  "{isolated(game.players[0].name)} vs {isolated(game.players[1].name)}"
-}
+pub fn pairing(game: GameView) -> Text { "{game.players[0].name} vs {game.players[1].name}" }
 
 pub fn progress(game: GameView) -> Text {
   "{game.board.gluings.size} of {(game.board.edge_count() / 2).with_noun("move", "moves")} made"
@@ -36,10 +33,10 @@ pub view Scoreboard(players: [Player], status: Status, board: Board, tracked: [T
       has_won = status is :won(winner) and winner == seat
       <div class="player" class.moving={is_moving} class.winner={has_won}>
         <div class="who">
-          <Avatar name={player.name}/>
+          <Avatar name={Str(player.name)}/>
           <div>
             <strong>
-              {isolated_in_full(player.name)} if player.is_me { " (you)" }
+              {player.name.in_full()} if player.is_me { " (you)" }
             </strong>
             <small class="points">
               if player.secret is some(secret) {

@@ -5,7 +5,6 @@ import text_search
 import widgets/combobox { Option }
 import ../../share/board { Board }
 import ../../share/forecasts { Forecast, Forecaster }
-import ../../share/isolation { isolated }
 import ../../share/setting_out
 import ../../share/surface { Target }
 import ../../src/setup { Assignment, Student }
@@ -117,10 +116,7 @@ fn forecast_of(board: Board, targets: [Target; 2]) -> Forecast? {
 view StudentField(label: Str, name: HtmlName, students: [Student]) {
   var typed = ""
   live options = students
-    .map(student => Option {
-      value: student.id,
-      label: "{isolated(student.name)} ({student.email})",
-    })
+    .map(student => Option { value: student.id, label: "{student.name} ({student.email})" })
     .filter(option => text_search.contains(option.label, @typed))
 
   <div>

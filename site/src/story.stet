@@ -1,7 +1,6 @@
 // Tells what each of a board's moves did.
 import ../../share/board { Board, Gluing }
 import ../../share/groups
-import ../../share/isolation { isolated }
 import ../../share/reach
 import ../../share/scoring { Seat }
 import ../../share/surface { Target }
@@ -53,7 +52,7 @@ fn step(before: Board, after: Board, tracked: [Target?]) -> Step {
 
 pub fn in_words(board: Board, gluing: Gluing) -> Text {
   labels = labels_of(board)
-  "{isolated(labels[gluing.first])} to {isolated(labels[gluing.second])}, {gluing.twist.name}"
+  "{labels[gluing.first]} to {labels[gluing.second]}, {gluing.twist.name}"
 }
 
 // The corners go by the numbers that they had before the move.

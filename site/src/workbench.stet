@@ -1,7 +1,6 @@
 // A board, the controls for making a move on it, and its pieces. A game and practice both use this.
 import ../../share/board { Board, Gluing, Twist }
 import ../../share/game_view { Player }
-import ../../share/isolation { isolated }
 import ../../share/reach
 import ../../share/surface { Target }
 import ../../share/topology
@@ -71,7 +70,7 @@ pub view Workbench(
                 clear()
               }
             >
-              "Glue {isolated(labels[gluing.first])} to {isolated(labels[gluing.second])}"
+              "Glue {labels[gluing.first]} to {labels[gluing.second]}"
             </button>
             <button class="ghost" on.click={clear()}>"Clear"</button>
             if movers_target is some(target) and reach.loses(board, @shown, target) {
@@ -80,7 +79,7 @@ pub view Workbench(
               </p>
             }
           } else if @picked is [first] {
-            <p role="status">"Now pick the edge to glue to {isolated(labels_of(board)[first])}."</p>
+            <p role="status">"Now pick the edge to glue to {labels_of(board)[first]}."</p>
           } else {
             <p role="status">"Pick two free edges. You'll see the result before you glue them."</p>
           }
