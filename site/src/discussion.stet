@@ -6,6 +6,7 @@ import widgets/dialog
 import widgets/relative_time { RelativeTime }
 import ../../src/notes { NoteText, NoteView }
 import ./layout { IconButton }
+import ./phrases { Phrase }
 
 pub view Discussion(game_id: Str, written: [NoteView], position: Size, on.go: Int) {
   var draft = Draft<NoteText>.blank()
@@ -51,7 +52,7 @@ pub view Discussion(game_id: Str, written: [NoteView], position: Size, on.go: In
 }
 
 view NoteRow(game_id: Str, note: NoteView, is_current: Bool, on.go) {
-  live removal = if note.is_mine { "Remove your note" } else { "Remove {note.author}'s note" }
+  live removal = Phrase.remove_note.about(note.author, note.is_mine)
 
   fn remove() {
     if await dialog.confirm("{@removal}?", accept: "Remove", is_destructive: true) {

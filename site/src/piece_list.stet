@@ -4,6 +4,7 @@ import ../../share/game_view { Player }
 import ../../share/scoring
 import ../../share/topology { Piece, Topology }
 import ./diagram { piece_hue, polygon_names, sidedness, signed }
+import ./phrases { Phrase }
 import ./sketches { PieceSketch }
 
 // A piece is marked as a point for any of `players` whose target is known, and matches it.
@@ -47,9 +48,7 @@ view PieceCard(piece: Piece, players: [Player]) {
 pub view PointBadges(piece: Piece, players: [Player]) {
   for seat, player in players key seat {
     if player.secret is some(secret) and scoring.scores(piece, secret.target) {
-      <span class="badge success">
-        "Point for {if player.is_me { "you" } else { "{player.name}" }}"
-      </span>
+      <span class="badge success">{Phrase.point.about(player.name, player.is_me)}</span>
     }
   }
 }

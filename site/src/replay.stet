@@ -6,6 +6,7 @@ import ../../share/game_view { Player }
 import ../../share/review { Review }
 import ./diagram { move_hue }
 import ./layout { IconButton }
+import ./phrases { Phrase }
 import ./piece_list { PointBadges }
 import ./practice_link
 import ./story { Step }
@@ -64,8 +65,7 @@ pub view ForecastLine(forecast: Forecast?, players: [Player]) {
     "Forecast: "
     <strong>
       match forecast {
-        some(:win(seat)) if players[seat].is_me => "You win"
-        some(:win(seat)) => "{players[seat].name} wins"
+        some(:win(seat)) => "{Phrase.wins.about(players[seat].name, players[seat].is_me)}"
         some(:draw) => "A draw"
         none => "Too early to tell"
       }
@@ -100,7 +100,8 @@ pub view MoveList(
         </button>
         <div class="marks">
           for seat in step.lost {
-            <span class="badge warning">"Loses {whose(players[seat])} target"</span>
+            loser = players[seat]
+            <span class="badge warning">{Phrase.loses_target.about(loser.name, loser.is_me)}</span>
           }
           if reviewed is some(found) and found.better_moves[step.number - 1] is some(better) {
             <span class="badge danger">"Mistake"</span>
@@ -113,10 +114,6 @@ pub view MoveList(
       </li>
     }
   </ol>
-}
-
-fn whose(player: Player) -> Text {
-  if player.is_me { "your" } else { "{player.name}'s" }
 }
 
 fn mover(step: Step, players: [Player]) -> Text { "{players[(step.number - 1) % 2].name}" }

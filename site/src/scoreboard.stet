@@ -6,14 +6,14 @@ import ../../share/reach
 import ../../share/scoring { Status }
 import ../../share/surface { Target }
 import ./diagram { describe }
+import ./phrases { Phrase }
 import ./sketches { SecretSketch, SurfaceSketch }
 
 pub fn headline(game: GameView) -> Text {
+  players = game.players
   match game.status {
-    :to_move(seat) if game.players[seat].is_me => "Your turn"
-    :to_move(seat) => "{game.players[seat].name} to move"
-    :won(seat) if game.players[seat].is_me => "You won"
-    :won(seat) => "{game.players[seat].name} won"
+    :to_move(seat) => Phrase.to_move.about(players[seat].name, players[seat].is_me)
+    :won(seat) => Phrase.won.about(players[seat].name, players[seat].is_me)
     :drawn => "A draw"
     :stopped => "Stopped by a tutor"
   }
