@@ -22,6 +22,9 @@ pub type Polygon = List<Label>
 // Glued straight, two polygons meet face up. Reversed, one is turned over first.
 pub type Twist = straight | reversed
 
+// The student in seat 0 moves first.
+pub type Seat = Int where 0 <= it <= 1
+
 pub data Gluing { first: Size, second: Size, twist: Twist }
 
 pub fn Gluing.has(self, edge: Int) -> Bool { @first == edge or @second == edge }
@@ -52,6 +55,9 @@ pub fn Board.new(take polygons: List<Polygon>) -> Board { Board { polygons, glui
 pub fn Board.edge_count(self) -> Int { count_edges(@polygons) }
 
 pub fn Board.sides(self) -> List<Size> { @polygons.map(polygon => polygon.size) }
+
+// Whose turn it is.
+pub fn Board.mover(self) -> Seat { @gluings.size % 2 }
 
 pub fn Board.is_complete(self) -> Bool { @gluings.size >= @edge_count() / 2 }
 

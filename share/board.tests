@@ -64,6 +64,11 @@ test "an edge can't be glued to itself, or to one that isn't there" {
   expect board.glued(straight(1, 5)) is not none
 }
 
+test "the seats take turns, starting with the first" {
+  board = board_from("a b c d", [straight(0, 2), straight(1, 3)])
+  expect List.filled_by(3, made => board.after(made).mover()) == [0, 1, 0]
+}
+
 test "a board is complete once no edge is free" {
   expect not board_from("a b c d", [straight(0, 2)]).is_complete()
   expect board_from("a b c d", [straight(0, 2), straight(1, 3)]).is_complete()

@@ -1,6 +1,6 @@
 // How a game would end if both students knew both targets, and played their best.
-import ./board { Board }
-import ./scoring { Seat, points }
+import ./board { Board, Seat }
+import ./scoring { points }
 import ./shapes { Sequel, Shape, open_shapes, sequels }
 import ./surface { Target }
 import ./topology { Topology }
@@ -36,7 +36,7 @@ pub fn Forecaster.forecast(edit self, board: Board) -> Forecast? {
 }
 
 fn question_of_draw(board: Board, targets: [Target; 2]) -> Question {
-  (pieces, mover) = (Topology(board).pieces, board.gluings.size % 2)
+  (pieces, mover) = (Topology(board).pieces, board.mover())
   Question {
     open: open_shapes(board),
     moves_left: board.edge_count() / 2 - board.gluings.size,

@@ -1,7 +1,6 @@
 // A game's forecasts, its mistakes, and a better move for each of those.
-import ./board { Board, Gluing }
+import ./board { Board, Gluing, Seat }
 import ./forecasts { Forecast, Forecaster, is_forecast }
-import ./scoring { Seat }
 import ./surface { Target }
 
 // `forecasts` goes by position, and has none where it's too early to tell. `better_moves` goes by
@@ -39,7 +38,7 @@ fn better_move(edit forecaster: Forecaster, before: Board, after: Board) -> Glui
   claim forecaster.targets == old forecaster.targets
 
   forecast = try forecaster.forecast(before)
-  mover = before.gluings.size % 2
+  mover = before.mover()
   if worth(try forecaster.forecast(after), mover) >= worth(forecast, mover) { return none }
 
   for gluing in before.legal_gluings() {

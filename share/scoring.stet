@@ -1,9 +1,7 @@
 // Points, and who has won.
+import ./board { Seat }
 import ./surface { Target }
 import ./topology { Piece }
-
-// The student in seat 0 moves first.
-pub type Seat = Int where 0 <= it <= 1
 
 pub type Status = to_move(Seat) | won(Seat) | drawn | stopped
 

@@ -99,7 +99,7 @@ fn status_of(game: Game, first: Secret?, second: Secret?) -> Status {
   claim is_status(result, game, first, second)
 
   if game.is_stopped { return :stopped }
-  if not game.is_over() { return :to_move(game.board.gluings.size % 2) }
+  if not game.is_over() { return :to_move(game.board.mover()) }
   (some(firsts), some(seconds)) = (first, second) else panic("the end reveals both targets")
   scoring.outcome(firsts.points, seconds.points)
 }

@@ -37,7 +37,7 @@ pub fn Game.is_over(self) -> Bool {
 }
 
 pub fn Game.mover_id(self) -> Text {
-  if @board.gluings.size % 2 == 0 { @first_id } else { @second_id }
+  if @board.mover() == 0 { @first_id } else { @second_id }
 }
 
 pub data GameIndexes { player: store.Index<Text> }
@@ -222,7 +222,7 @@ fn has_same_set_up(was: Game, game: Game) -> Bool {
     and game.has_hints == was.has_hints
 }
 
-// This doesn't call `mover_id`, so that a mistake there can't change the rule too.
+// This doesn't call `mover_id` or `Board.mover`, so that a mistake there can't change the rule too.
 fn is_move_by(user_id: Str, was: Game, game: Game) -> Bool {
   made = was.board.gluings.size
   is_their_turn = if made % 2 == 0 { user_id == was.first_id } else { user_id == was.second_id }

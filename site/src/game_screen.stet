@@ -78,7 +78,7 @@ view OpenGame(game: GameView, written: [NoteView], is_tutor: Bool, edit move: Si
       board={@board}
       may_move={game.is_my_turn() and @position == @made}
       players={@players}
-      movers_target={@tracked[@made % 2]}
+      movers_target={@tracked[game.board.mover()]}
       on.glue={await Server.moves.glue(game.id, @made, value)}
     >
       if @position < @made and not game.is_over() {

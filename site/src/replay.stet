@@ -51,7 +51,7 @@ pub view ReplayBar(steps: [Step], players: [Player], position: Size, on.go: Int)
     </div>
     <p class="story" role="status">
       if steps.get(position - 1) is some(step) {
-        <strong>"Move {step.number}: {mover(step, players)} glued {step.gluing}. "</strong>
+        <strong>"Move {step.number}: {players[step.mover].name} glued {step.gluing}. "</strong>
         {step.effects.join(" ")}
       } else {
         "The polygons as they were set out."
@@ -92,7 +92,7 @@ pub view MoveList(
           <span class="seam" style.--hue={move_hue(step.number)}>"{step.number}"</span>
           <span class="outcome">
             <span class="words">
-              <span class="gluing">"{mover(step, players)}: {step.gluing}"</span>
+              <span class="gluing">"{players[step.mover].name}: {step.gluing}"</span>
               <small>{step.piece.name()}</small>
             </span>
             <PointBadges piece={step.piece} players={players}/>
@@ -115,5 +115,3 @@ pub view MoveList(
     }
   </ol>
 }
-
-fn mover(step: Step, players: [Player]) -> Text { "{players[(step.number - 1) % 2].name}" }

@@ -1,8 +1,8 @@
 // How much of a game's secrets its screen shows. Points, reach and forecasts are all worked out on
 // the page from the targets that it was sent, and until the end a player is sent only their own.
-import ../../share/board { Board }
+import ../../share/board { Board, Seat }
 import ../../share/game_view { GameView, Player, Secret }
-import ../../share/scoring { Seat }
+import ../../share/scoring
 import ../../share/surface { Target }
 import ../../share/topology { Topology }
 

@@ -1,8 +1,7 @@
 // Tells what each of a board's moves did.
-import ../../share/board { Board, Gluing }
+import ../../share/board { Board, Gluing, Seat }
 import ../../share/groups
 import ../../share/reach
-import ../../share/scoring { Seat }
 import ../../share/surface { Target }
 import ../../share/topology { Piece, Topology, piece_with_edge }
 import ./diagram { labels_of, polygon_names }
@@ -11,6 +10,7 @@ import ./diagram { labels_of, polygon_names }
 // whose targets the move lost.
 pub data Step {
   key number: Size,
+  mover: Seat,
   gluing: Text,
   piece: Piece,
   effects: List<Text>,
@@ -47,7 +47,14 @@ fn step(before: Board, after: Board, tracked: [Target?]) -> Step {
     if known is some(target) and reach.loses(before, after, target) { lost.push(seat) }
   }
 
-  Step { number: after.gluings.size, gluing: in_words(after, gluing), piece, effects, lost }
+  Step {
+    number: after.gluings.size,
+    mover: before.mover(),
+    gluing: in_words(after, gluing),
+    piece,
+    effects,
+    lost,
+  }
 }
 
 pub fn in_words(board: Board, gluing: Gluing) -> Text {
