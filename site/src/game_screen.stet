@@ -5,7 +5,6 @@ import widgets/dialog
 import widgets/shortcuts { Command }
 import ../../share/board { Board }
 import ../../share/game_view { GameView }
-import ../../share/review { Review }
 import ../../src/account
 import ../../src/games
 import ../../src/moves
@@ -18,7 +17,6 @@ import ./practice_link
 import ./replay { ForecastLine, MoveList, ReplayBar }
 import ./scoreboard { Scoreboard, headline, pairing, progress }
 import ./secrets
-import ./story
 import ./workbench { Workbench }
 
 // Each id is how many moves that key goes forward.
@@ -47,9 +45,7 @@ view OpenGame(game: GameView, written: [NoteView], is_tutor: Bool, edit move: Si
   // A tutor's screen may be on the projector, so it starts with the targets covered.
   var is_covered = not game.players.any(player => player.is_me)
   live players = secrets.players_at(game, @board, @is_covered)
-  live tracked = List.filled_by(2, seat => secrets.tracked_target(game, seat, @is_covered))
-  live steps = story.steps(game.board, @tracked)
-  live reviewed = secrets.reviewed_targets(game, @is_covered).map(both => Review(game.board, both))
+  live story = secrets.story_of(game, @is_covered)
 
   fn go_to(wanted: Int) {
     @move = if wanted < @made { max(wanted, 0) } else { none }
@@ -73,12 +69,11 @@ view OpenGame(game: GameView, written: [NoteView], is_tutor: Bool, edit move: Si
       </hgroup>
       <GameButtons game={game} shown={@board} is_tutor={is_tutor} is_covered={edit @is_covered}/>
     </header>
-    <Scoreboard players={@players} status={game.status} board={@board} tracked={@tracked}/>
+    <Scoreboard players={@players} status={game.status} board={@board}/>
     <Workbench
       board={@board}
       may_move={game.is_my_turn() and @position == @made}
       players={@players}
-      movers_target={@tracked[game.board.mover()]}
       on.glue={await Server.moves.glue(game.id, @made, value)}
     >
       if @position < @made and not game.is_over() {
@@ -89,16 +84,19 @@ view OpenGame(game: GameView, written: [NoteView], is_tutor: Bool, edit move: Si
         <p class="in-place-of-prompt muted">"Waiting for {@players[seat].name}…"</p>
       }
       if @made > 0 {
-        <ReplayBar steps={@steps} players={@players} position={@position} on.go={go_to(value)}/>
+        <ReplayBar
+          steps={@story.steps}
+          players={@players}
+          position={@position}
+          on.go={go_to(value)}
+        />
       }
-      if @reviewed is some(found) {
-        <ForecastLine forecast={found.forecasts[@position]} players={@players}/>
+      if @story.forecasts.get(@position) is some(forecast) {
+        <ForecastLine forecast={forecast} players={@players}/>
       }
       if @made > 0 {
         <MoveList
-          steps={@steps}
-          board={game.board}
-          reviewed={@reviewed}
+          steps={@story.steps}
           players={@players}
           position={@position}
           on.go={go_to(value)}

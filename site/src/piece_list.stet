@@ -1,14 +1,14 @@
 // What each of a board's pieces is, with the sum that names it.
 import ../../share/board { Board }
-import ../../share/game_view { Player }
 import ../../share/scoring
 import ../../share/topology { Piece, Topology }
 import ./diagram { piece_hue, polygon_names, sidedness, signed }
 import ./phrases { Phrase }
+import ./secrets { ShownPlayer }
 import ./sketches { PieceSketch }
 
 // A piece is marked as a point for any of `players` whose target is known, and matches it.
-pub view PieceList(board: Board, players: [Player]) {
+pub view PieceList(board: Board, players: [ShownPlayer]) {
   live pieces = Topology(board).pieces
 
   <ul class="pieces">
@@ -16,7 +16,7 @@ pub view PieceList(board: Board, players: [Player]) {
   </ul>
 }
 
-view PieceCard(piece: Piece, players: [Player]) {
+view PieceCard(piece: Piece, players: [ShownPlayer]) {
   <li class="piece" class.closed={piece.free_edges == 0} style.--hue={piece_hue(piece.polygons[0])}>
     <PieceSketch piece={piece}/>
     <div class="facts">
@@ -45,7 +45,7 @@ view PieceCard(piece: Piece, players: [Player]) {
   </li>
 }
 
-pub view PointBadges(piece: Piece, players: [Player]) {
+pub view PointBadges(piece: Piece, players: [ShownPlayer]) {
   for seat, player in players key seat {
     if player.secret is some(secret) and scoring.scores(piece, secret.target) {
       <span class="badge success">{Phrase.point.about(player.name, player.is_me)}</span>

@@ -1,17 +1,15 @@
 // Stepping back and forth through a game's moves. A position is how many of them have been made.
 import icons { Icon }
-import ../../share/board { Board }
 import ../../share/forecasts { Forecast }
-import ../../share/game_view { Player }
-import ../../share/review { Review }
 import ./diagram { move_hue }
 import ./layout { IconButton }
 import ./phrases { Phrase }
 import ./piece_list { PointBadges }
 import ./practice_link
+import ./secrets { ShownPlayer }
 import ./story { Step }
 
-pub view ReplayBar(steps: [Step], players: [Player], position: Size, on.go: Int) {
+pub view ReplayBar(steps: [Step], players: [ShownPlayer], position: Size, on.go: Int) {
   <div class="replay" tabindex="-1">
     <div class="bar">
       <IconButton label="First position" disabled={position == 0} on.click={on.go(0)}>
@@ -60,7 +58,7 @@ pub view ReplayBar(steps: [Step], players: [Player], position: Size, on.go: Int)
   </div>
 }
 
-pub view ForecastLine(forecast: Forecast?, players: [Player]) {
+pub view ForecastLine(forecast: Forecast?, players: [ShownPlayer]) {
   <p class="forecast">
     "Forecast: "
     <strong>
@@ -73,14 +71,7 @@ pub view ForecastLine(forecast: Forecast?, players: [Player]) {
   </p>
 }
 
-pub view MoveList(
-  steps: [Step],
-  board: Board,
-  reviewed: Review?,
-  players: [Player],
-  position: Size,
-  on.go: Int,
-) {
+pub view MoveList(steps: [Step], players: [ShownPlayer], position: Size, on.go: Int) {
   <ol class="moves">
     for step in steps {
       <li>
@@ -103,12 +94,10 @@ pub view MoveList(
             loser = players[seat]
             <span class="badge warning">{Phrase.loses_target.about(loser.name, loser.is_me)}</span>
           }
-          if reviewed is some(found) and found.better_moves[step.number - 1] is some(better) {
+          if step.better is some(better) {
             <span class="badge danger">"Mistake"</span>
-            <span class="better">"Better: {story.in_words(board, better)}"</span>
-            instead =
-              board.after(step.number - 1).glued(better) else panic("a better move is legal")
-            <a class="better" href={practice_link.address_of(instead)}>"Try it"</a>
+            <span class="better">"Better: {better.gluing}"</span>
+            <a class="better" href={practice_link.address_of(better.board)}>"Try it"</a>
           }
         </div>
       </li>

@@ -1,12 +1,13 @@
 // The two students, with their targets and points if those are known.
 import avatar { Avatar }
 import ../../share/board { Board }
-import ../../share/game_view { GameView, Player }
+import ../../share/game_view { GameView }
 import ../../share/reach
 import ../../share/scoring { Status }
 import ../../share/surface { Target }
 import ./diagram { describe }
 import ./phrases { Phrase }
+import ./secrets { ShownPlayer }
 import ./sketches { SecretSketch, SurfaceSketch }
 
 pub fn headline(game: GameView) -> Text {
@@ -25,8 +26,7 @@ pub fn progress(game: GameView) -> Text {
   "{game.board.gluings.size} of {(game.board.edge_count() / 2).with_noun("move", "moves")} made"
 }
 
-// `tracked` has, by seat, the targets whose reach on this board is to be shown.
-pub view Scoreboard(players: [Player], status: Status, board: Board, tracked: [Target?]) {
+pub view Scoreboard(players: [ShownPlayer], status: Status, board: Board) {
   <div class="scoreboard">
     for seat, player in players key seat {
       is_moving = status is :to_move(mover) and mover == seat
@@ -52,7 +52,7 @@ pub view Scoreboard(players: [Player], status: Status, board: Board, tracked: [T
             surface = secret.target.surface()
             <div>
               <strong class="target">{surface.name()}</strong><small>{describe(surface)}</small>
-              if tracked[seat] is some(target) and not board.is_complete() {
+              if player.tracked is some(target) and not board.is_complete() {
                 <Reach board={board} target={target}/>
               }
             </div>

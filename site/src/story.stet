@@ -1,13 +1,18 @@
-// Tells what each of a board's moves did.
+// Tells what each of a game's moves did, and who should have won.
 import ../../share/board { Board, Gluing, Seat }
+import ../../share/forecasts { Forecast }
 import ../../share/groups
 import ../../share/reach
+import ../../share/review { Review }
 import ../../share/surface { Target }
 import ../../share/topology { Piece, Topology, piece_with_edge }
 import ./diagram { labels_of, polygon_names }
 
+// `forecasts` goes by position, and is empty unless the game was reviewed.
+pub data Story { steps: List<Step>, forecasts: List<Forecast?> }
+
 // `piece` is the one that has the new seam, as it was just after the move. `lost` has the seats
-// whose targets the move lost.
+// whose targets the move lost. It has a `better` move just if it was a mistake.
 pub data Step {
   key number: Size,
   mover: Seat,
@@ -15,17 +20,25 @@ pub data Step {
   piece: Piece,
   effects: List<Text>,
   lost: List<Seat>,
+  better: BetterMove?,
 }
 
-// `tracked` has, by seat, the targets whose loss is to be told.
-pub fn steps(board: Board, tracked: [Target?] = []) -> List<Step> {
-  List.filled_by(
-    board.gluings.size,
-    made => step(board.after(made), board.after(made + 1), tracked),
-  )
+// `board` is the one that this move would have left.
+pub data BetterMove { gluing: Text, board: Board }
+
+// `tracked` has, by seat, the targets whose loss is to be told. `reviewed` has both targets, if
+// forecasts and mistakes are to be.
+pub fn Story.new(board: Board, tracked: [Target?] = [], reviewed: [Target; 2]? = none) -> Story {
+  review = reviewed.map(targets => Review(board, targets))
+  steps = List.filled_by(board.gluings.size, made => {
+    better = if review is some(found) { found.better_moves[made] } else { none }
+    step(board.after(made), board.after(made + 1), tracked, better)
+  })
+
+  Story { steps, forecasts: review?.forecasts else [] }
 }
 
-fn step(before: Board, after: Board, tracked: [Target?]) -> Step {
+fn step(before: Board, after: Board, tracked: [Target?], better: Gluing?) -> Step {
   gluing = after.gluings[before.gluings.size]
   (one, other) = (piece_with_edge(before, gluing.first), piece_with_edge(before, gluing.second))
   piece = piece_with_edge(after, gluing.first)
@@ -54,10 +67,16 @@ fn step(before: Board, after: Board, tracked: [Target?]) -> Step {
     piece,
     effects,
     lost,
+    better: better.map(instead => BetterMove(before, instead)),
   }
 }
 
-pub fn in_words(board: Board, gluing: Gluing) -> Text {
+fn BetterMove.new(before: Board, gluing: Gluing) -> BetterMove {
+  board = before.glued(gluing) else panic("a better move is legal")
+  BetterMove { gluing: in_words(board, gluing), board }
+}
+
+fn in_words(board: Board, gluing: Gluing) -> Text {
   labels = labels_of(board)
   "{labels[gluing.first]} to {labels[gluing.second]}, {gluing.twist.name}"
 }

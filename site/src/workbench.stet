@@ -1,21 +1,19 @@
 // A board, the controls for making a move on it, and its pieces. A game and practice both use this.
 import ../../share/board { Board, Gluing, Twist }
-import ../../share/game_view { Player }
 import ../../share/reach
-import ../../share/surface { Target }
 import ../../share/topology
 import ./board_view { BoardView }
 import ./diagram { labels_of }
 import ./piece_list { PieceList }
+import ./secrets { ShownPlayer }
 import ./sketches { PieceSketch }
 
 // Once two edges are picked, the board and the pieces show what gluing them would do, with a
-// warning if it would lose `movers_target`. `children` goes under the board.
+// warning if it would lose the mover's tracked target. `children` goes under the board.
 pub view Workbench(
   board: Board,
   may_move: Bool,
-  players: [Player] = [],
-  movers_target: Target? = none,
+  players: [ShownPlayer] = [],
   on.glue: Gluing,
   children: view(),
 ) {
@@ -30,6 +28,7 @@ pub view Workbench(
   }
 
   live shown = if @planned is some(gluing) { with_gluing(board, gluing) } else { board }
+  live movers_target = players.get(board.mover())?.tracked
 
   // A third edge takes the place of the second, so that partners for the first are quick to try.
   fn pick(edge: Size) {
@@ -73,7 +72,7 @@ pub view Workbench(
               "Glue {labels[gluing.first]} to {labels[gluing.second]}"
             </button>
             <button class="ghost" on.click={clear()}>"Clear"</button>
-            if movers_target is some(target) and reach.loses(board, @shown, target) {
+            if @movers_target is some(target) and reach.loses(board, @shown, target) {
               <p class="loss danger" role="alert">
                 "This gluing would put your target out of reach."
               </p>
