@@ -11,10 +11,12 @@ import ../../src/moves
 import ../../src/notes { NoteView }
 import ../../src/setup
 import ./discussion { Discussion }
+import ./forecast_line { ForecastLine }
 import ./layout { Shell }
+import ./phrases { Phrase }
 import ./polygon_text
 import ./practice_link
-import ./replay { ForecastLine, MoveList, ReplayBar }
+import ./replay { MoveList, ReplayBar }
 import ./scoreboard { Scoreboard, headline, pairing, progress }
 import ./secrets
 import ./workbench { Workbench }
@@ -92,7 +94,8 @@ view OpenGame(game: GameView, written: [NoteView], is_tutor: Bool, edit move: Si
         />
       }
       if @story.forecasts.get(@position) is some(forecast) {
-        <ForecastLine forecast={forecast} players={@players}/>
+        wins = @players.map(player => Phrase.wins.about(player.name, player.is_me))
+        <ForecastLine class="forecast" forecast={forecast} wins={wins}/>
       }
       if @made > 0 {
         <MoveList

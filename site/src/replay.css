@@ -2,7 +2,6 @@
 .bar { display: flex; align-items: center; gap: 0.25rem }
 .bar input { flex: 1; min-width: 0; max-width: none }
 .story { max-width: none; min-height: 2lh; margin: 0.25rem 0 0; text-align: center }
-.forecast { max-width: none; margin: 0; text-align: center }
 
 .moves { display: grid; grid-template-columns: repeat(auto-fill, minmax(min(20rem, 100%), 1fr)); gap: 0 0.5rem; margin: 0; padding: 0; list-style: none }
 .moves li { margin: 0 }

@@ -1,6 +1,5 @@
 // Stepping back and forth through a game's moves. A position is how many of them have been made.
 import icons { Icon }
-import ../../share/forecasts { Forecast }
 import ./diagram { move_hue }
 import ./layout { IconButton }
 import ./phrases { Phrase }
@@ -56,19 +55,6 @@ pub view ReplayBar(steps: [Step], players: [ShownPlayer], position: Size, on.go:
       }
     </p>
   </div>
-}
-
-pub view ForecastLine(forecast: Forecast?, players: [ShownPlayer]) {
-  <p class="forecast">
-    "Forecast: "
-    <strong>
-      match forecast {
-        some(:win(seat)) => "{Phrase.wins.about(players[seat].name, players[seat].is_me)}"
-        some(:draw) => "A draw"
-        none => "Too early to tell"
-      }
-    </strong>
-  </p>
 }
 
 pub view MoveList(steps: [Step], players: [ShownPlayer], position: Size, on.go: Int) {

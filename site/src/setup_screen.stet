@@ -9,6 +9,7 @@ import ../../share/setting_out
 import ../../share/surface { Target }
 import ../../src/setup { Assignment, Student }
 import ./board_view { BoardView }
+import ./forecast_line { ForecastLine }
 import ./layout { Shell }
 import ./polygon_editor { PolygonEditor, PresetButtons }
 import ./polygon_text { Preset, lines_in, read_lines }
@@ -95,17 +96,12 @@ view SetupScreen(edit polygons: Text = Preset.three_squares.polygons) at "/games
 }
 
 view OpeningForecast(board: Board, targets: [Target; 2]) {
-  <p class="forecast" role="status">
-    "Forecast: "
-    <strong>
-      match forecast_of(board, targets) {
-        some(:win(0)) => "The first student wins"
-        some(:win(_)) => "The second student wins"
-        some(:draw) => "A draw"
-        none => "Too early to tell"
-      }
-    </strong>
-  </p>
+  <ForecastLine
+    class="forecast"
+    role="status"
+    forecast={forecast_of(board, targets)}
+    wins={["The first student wins", "The second student wins"]}
+  />
 }
 
 fn forecast_of(board: Board, targets: [Target; 2]) -> Forecast? {
