@@ -8,6 +8,8 @@ import ../share/board { Board }
 import ../share/surface { Target }
 import ./roles { Role }
 
+part rules
+
 // A form shows the message that follows each `where`.
 pub type UserName = Text
   where not it.is_blank() and it.char_count() <= 100, "Enter a name of up to 100 characters."
@@ -101,132 +103,33 @@ pub State is saved_state.Stored {
   // This runs after every change, whichever mutation, job or sign-up made it. If a rule is broken,
   // nothing is saved.
   fn rules(before: State, after: State, edit tx: saved_state.Tx) {
-    // A new table won't compile until it's listed here. Give it a rule, or write `name: _`.
-    State { names, games, targets, notes } = after
+    // A new table won't compile until it's listed here. Give it its rules in rules.stet.
+    State { names: _, games: _, targets: _, notes: _ } = after
 
-    only_own_name = names.all_changes(before.names, (member_id, _, _) => member_id == tx.user_id)
-    tx.guard_rule(
-      "only a tutor can set someone else's name",
-      only_own_name or tx.role >= Role.tutor.rank(),
+    check_names(before, after, edit tx)
+    check_set_ups(before, after, edit tx)
+    check_play(before, after, edit tx)
+
+    // This rule stays here. The helpers' `proved require` lines only pass on to the mutations if
+    // this function has one of its own.
+    targets_stay = tx.keeps_rule(
+      "a game's targets never change",
+      after.targets.all_old_rows(before.targets, _ => false),
     )
+    proved require targets_stay
 
-    set_up_by_tutor = games.all_changes(before.games, (_, old_game, new_game) => {
-      (none, some(game)) = (old_game, new_game) else return true
-      tx.role >= Role.tutor.rank()
-        and game.tutor_id == tx.user_id
-        and not game.has_player(tx.user_id)
-        and game.board.gluings.is_empty()
-    })
-
-    kept_set_up_by_tutor = tx.keeps_rule(
-      "a game is set up by a tutor who isn't in it, with nothing glued",
-      set_up_by_tutor,
-    )
-    proved require kept_set_up_by_tutor
-
-    set_up_stays = games.all_changes(before.games, (_, old_game, new_game) => {
-      was = old_game else return true
-      new_game is some(game) and has_same_set_up(was, game)
-    })
-
-    kept_set_up_stays = tx.keeps_rule(
-      "a game is never removed, and keeps its polygons, people and hints",
-      set_up_stays,
-    )
-    proved require kept_set_up_stays
-
-    moves_in_turn = games.all_changes(before.games, (_, old_game, new_game) => {
-      (some(was), some(game)) = (old_game, new_game) else return true
-      game.board.gluings == was.board.gluings or is_move_by(tx.user_id, was, game)
-    })
-
-    kept_moves_in_turn =
-      tx.keeps_rule("a move is one more gluing, by the student whose turn it is", moves_in_turn)
-    proved require kept_moves_in_turn
-
-    stopped_by_tutor = games.all_changes(before.games, (_, old_game, new_game) => {
-      (some(was), some(game)) = (old_game, new_game) else return true
-      game.is_stopped == was.is_stopped
-        or (tx.role >= Role.tutor.rank() and not was.has_player(tx.user_id))
-    })
-
-    kept_stopped_by_tutor =
-      tx.keeps_rule("only a tutor who isn't playing stops a game", stopped_by_tutor)
-    proved require kept_stopped_by_tutor
-
-    ends_are_final = games.all_old_rows(before.games, game => not game.is_over())
-    kept_ends_are_final = tx.keeps_rule("a game that's over never changes", ends_are_final)
-    proved require kept_ends_are_final
-
-    targets_stay = targets.all_old_rows(before.targets, _ => false)
-    kept_targets_stay = tx.keeps_rule("a game's targets never change", targets_stay)
-    proved require kept_targets_stay
-
-    own_notes = notes.all_changes(before.notes, (_, old_note, new_note) => {
-      note = new_note else return true
-      note.author_id == tx.user_id and (old_note is none or old_note?.author_id == tx.user_id)
-    })
-
-    kept_own_notes = tx.keeps_rule("only its author writes or alters a note", own_notes)
-    proved require kept_own_notes
-
-    removed_by_right = notes.all_changes(before.notes, (key, old_note, new_note) => {
-      (some(was), none) = (old_note, new_note) else return true
-      if was.author_id == tx.user_id { return true }
-      tx.role >= Role.tutor.rank()
-        and games.get(key.0) is some(game)
-        and game.has_player(was.author_id)
-        and not game.has_player(tx.user_id)
-    })
-
-    kept_removed_by_right = tx.keeps_rule(
-      "a note is removed by its author, or a player's by a tutor who didn't play",
-      removed_by_right,
-    )
-    proved require kept_removed_by_right
-
-    notes_wait = notes.all_changes(before.notes, (key, _, note) => {
-      note is none or (games.get(key.0) is some(game) and game.is_over())
-    })
-
-    kept_notes_wait = tx.keeps_rule("a note waits until its game is over", notes_wait)
-    proved require kept_notes_wait
-
-    // A game's screen loads all its notes, so without a limit a student could keep it from opening.
-    notes_fit = notes.all_changes(before.notes, (key, _, new_note) => {
-      note = new_note else return true
-      notes.count_by(it => it.game_and_author, (key.0, note.author_id)) <= max_notes
-    })
-
-    kept_notes_fit = tx.keeps_rule("nobody has too many notes on one game", notes_fit)
-    proved require kept_notes_fit
+    check_notes(before, after, edit tx)
   }
 
   fn invariants(before: State, after: State, edit checks: saved_state.Checks) {
     // Only a new game is tested, since the rules never let its targets be removed. With any other
     // owner they couldn't be read, and each list that has the game would panic.
-    has_targets = after.games.all_changes(before.games, (id, was, _) => {
-      was is not none or after.targets.get(id)?.owner == id
-    })
-
-    kept_has_targets = checks.keeps_rule("every game has targets", has_targets)
-    proved require kept_has_targets
+    has_targets = checks.keeps_rule(
+      "every game has targets",
+      after.games.all_changes(before.games, (id, was, _) => {
+        was is not none or after.targets.get(id)?.owner == id
+      }),
+    )
+    proved require has_targets
   }
-}
-
-fn has_same_set_up(was: Game, game: Game) -> Bool {
-  game.board.polygons == was.board.polygons
-    and game.tutor_id == was.tutor_id
-    and game.first_id == was.first_id
-    and game.second_id == was.second_id
-    and game.has_hints == was.has_hints
-}
-
-// This doesn't call `mover_id` or `Board.mover`, so that a mistake there can't change the rule too.
-fn is_move_by(user_id: Str, was: Game, game: Game) -> Bool {
-  made = was.board.gluings.size
-  is_their_turn = if made % 2 == 0 { user_id == was.first_id } else { user_id == was.second_id }
-  is_their_turn
-    and game.board.gluings.size == made + 1
-    and game.board.gluings[..made] == was.board.gluings
 }
