@@ -13,6 +13,8 @@ fn new_game() -> Game {
   }
 }
 
+fn stopped_game() -> Game { Game { ..new_game(), is_stopped: true } }
+
 fn state_with(game: Game) -> State {
   var sample = State {}
   sample.games.insert("1", game)
@@ -97,7 +99,7 @@ test "a move is one more gluing, by the student whose turn it is" {
 }
 
 test "only a tutor who isn't playing stops a game, and then it never changes" {
-  stopped = Game { ..new_game(), is_stopped: true }
+  stopped = stopped_game()
   expect may_change("tom", :tutor, new_game(), stopped)
   expect not may_change("cy", :student, new_game(), stopped)
   expect not may_change(each("ann", "bo"), :tutor, new_game(), stopped)
@@ -108,52 +110,48 @@ test "only a tutor who isn't playing stops a game, and then it never changes" {
   })
 }
 
-fn with_anns_note(game: Game) -> State {
+// A state whose game has `count` notes by this author.
+fn noted_by(
+  author_id: Str,
+  text: NoteText = "Hm",
+  count: Int = 1,
+  game: Game = stopped_game(),
+) -> State {
   var noted = state_with(game)
-  note = Note { author_id: "ann", move: 0, text: "Hm", written_at: Moment.epoch() }
-  noted.notes.insert(("1", "1"), note)
+  for i in 0..count {
+    noted.notes.insert(("1", "{i}"), Note { author_id, move: 0, text, written_at: Moment.epoch() })
+  }
+
   noted
 }
 
 test "a note waits until its game is over, and only its author writes it" {
-  over = Game { ..new_game(), is_stopped: true }
-  expect is_allowed("ann", :student, state_with(over), with_anns_note(over))
-  expect not is_allowed("tess", :tutor, state_with(over), with_anns_note(over))
-  expect not is_allowed("ann", :student, state_with(new_game()), with_anns_note(new_game()))
-}
-
-fn with_note_by(author_id: Str, text: NoteText = "Hm") -> State {
-  var noted = state_with(Game { ..new_game(), is_stopped: true })
-  noted.notes.insert(("1", "1"), Note { author_id, move: 0, text, written_at: Moment.epoch() })
-  noted
+  bare = state_with(stopped_game())
+  expect is_allowed("ann", :student, bare, noted_by("ann"))
+  expect not is_allowed("tess", :tutor, bare, noted_by("ann"))
+  expect not is_allowed("ann", :student, state_with(new_game()), noted_by("ann", game: new_game()))
 }
 
 test "a note is removed by its author, or a player's by a tutor who didn't play" {
-  bare = state_with(Game { ..new_game(), is_stopped: true })
-  expect is_allowed("ann", :student, with_note_by("ann"), bare)
-  expect is_allowed("uma", :tutor, with_note_by(each("ann", "bo", "uma")), bare)
-  expect not is_allowed("cy", :student, with_note_by("ann"), bare)
+  bare = state_with(stopped_game())
+  expect is_allowed("ann", :student, noted_by("ann"), bare)
+  expect is_allowed("uma", :tutor, noted_by(each("ann", "bo", "uma")), bare)
+  expect not is_allowed("cy", :student, noted_by("ann"), bare)
   for role in Role.all {
-    expect not is_allowed("bo", role, with_note_by("ann"), bare)
-    expect not is_allowed("ann", role, with_note_by("uma"), bare)
-    expect not is_allowed("tess", role, with_note_by("uma"), bare)
+    expect not is_allowed("bo", role, noted_by("ann"), bare)
+    expect not is_allowed("ann", role, noted_by("uma"), bare)
+    expect not is_allowed("tess", role, noted_by("uma"), bare)
   }
 }
 
 test "nobody rewrites another's note, takes it over, or puts their own in another's name" {
-  expect not is_allowed("tess", :tutor, with_note_by("ann"), with_note_by("ann", text: "Ha"))
-  expect not is_allowed(each("tess", "ann"), :tutor, with_note_by("ann"), with_note_by("tess"))
+  expect not is_allowed("tess", :tutor, noted_by("ann"), noted_by("ann", text: "Ha"))
+  expect not is_allowed(each("tess", "ann"), :tutor, noted_by("ann"), noted_by("tess"))
 }
 
 test "nobody adds a 201st note to a game, though they can remove one that's already there" {
-  [under, full, over, buried] = [199, 200, 201, 202].map(count => {
-    var noted = state_with(Game { ..new_game(), is_stopped: true })
-    note = Note { author_id: "ann", move: 0, text: "Hm", written_at: Moment.epoch() }
-    for i in 0..count { noted.notes.insert(("1", "{i}"), note) }
-
-    noted
-  }) else never
-
+  [under, full, over, buried] =
+    [199, 200, 201, 202].map(count => noted_by("ann", count: count)) else never
   expect is_allowed("ann", :student, under, full) and is_allowed("ann", :student, buried, over)
   expect not is_allowed("ann", :student, full, over)
 }
