@@ -20,6 +20,27 @@ pub fn board_from(polygons: Str, gluings: [Gluing] = []) -> Board {
   board
 }
 
+// Polygons with these numbers of sides, for a test that reads no label.
+pub fn blank_board(sides: [Int], gluings: [Gluing] = []) -> Board {
+  board_from(sides.map(count => "x ".repeat(count)).join(","), gluings)
+}
+
+// Glues edge 0 to 1, 2 to 3 and so on, all straight.
+pub fn neighbors_glued(moves: Size) -> List<Gluing> {
+  List.filled_by(moves, move => straight(2 * move, 2 * move + 1))
+}
+
+// These are small enough for a test to try every position.
+pub const eight_edges: List<Text> = [
+  "a b c d e f g h",
+  "a b c d e f, g h",
+  "a b c, d e f g h",
+  "a b c d, e f g h",
+  "a b, c d e f, g h",
+  "a b c, d e, f g h",
+  "a b, c d, e f, g h",
+]
+
 pub fn next_boards(board: Board) -> List<Board> {
   board.legal_gluings().map(gluing => board.glued(gluing) else panic("it's legal"))
 }
@@ -32,7 +53,7 @@ pub fn random_board(edit rng: random.Rng) -> Board {
     sides[0] += if sides[0] == max_sides { -1 } else { 1 }
   }
 
-  var board = board_from(sides.map(count => "x ".repeat(count)).join(","))
+  var board = blank_board(sides)
   while not board.is_complete() {
     var free = board.free_edges()
     at = rng.below(free.size)

@@ -1,7 +1,9 @@
 // A second way to work out what a board has made, to compare with topology.stet. It shares no code
 // with that, and never merges a corner. It follows the textbook's cut-and-paste argument instead: a
 // piece is a sphere with some handles, cross-caps and holes, and gluings sew up the holes' rims.
-import ./board { Board, Gluing, Twist, board_from, max_polygons, max_sides, min_sides }
+import ./board {
+  Board, Gluing, Twist, blank_board, board_from, eight_edges, max_polygons, max_sides, min_sides,
+}
 import ./topology { Piece, Topology }
 
 // A free edge, and whether the rim that it's on goes along it clockwise.
@@ -126,15 +128,7 @@ fn compare_all(board: Board, from: Int) -> Int {
 }
 
 test "cutting and pasting agrees on every board of eight edges, finished or not" {
-  polygons = each(
-    "a b c d e f g h",
-    "a b c d e f, g h",
-    "a b c, d e f g h",
-    "a b c d, e f g h",
-    "a b, c d e f, g h",
-    "a b c, d e, f g h",
-    "a b, c d, e f, g h",
-  )
+  polygons = eight_edges[each(0..eight_edges.size)]
 
   // Those are the ways to make 0, 1, 2, 3 and 4 gluings.
   expect compare_all(board_from(polygons), 0) == 1 + 56 + 840 + 3_360 + 1_680
@@ -155,7 +149,7 @@ data WholeGame {
 
 test "cutting and pasting agrees after each move of a game of any size" (game: WholeGame) {
   sides = game.sides[..game.polygon_count]
-  var board = board_from(sides.map(count => "x ".repeat(count)).join(","))
+  var board = blank_board(sides.map(count => Int(count)))
   var is_face_down = List<Bool>()  // by edge
   for i, count in sides { is_face_down.grow_by(count, game.is_face_down[i]) }
 

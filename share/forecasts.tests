@@ -1,6 +1,6 @@
 import random
 import sim
-import ./board { Gluing, board_from, next_boards, random_board, straight }
+import ./board { Gluing, blank_board, board_from, neighbors_glued, next_boards, random_board }
 
 fn opening(polygons: Str, first: Target, second: Target) -> Forecast? {
   var forecaster = Forecaster([first, second])
@@ -16,8 +16,7 @@ test opening {
 }
 
 test "a board of 22 edges has no forecast until 12 are free" {
-  gluings = List.filled_by(5, i => straight(2 * i, 2 * i + 1))
-  board = board_from("{"x ".repeat(10)}, {"x ".repeat(10)}, x x", gluings)
+  board = blank_board([10, 10, 2], neighbors_glued(5))
   var forecaster = Forecaster([:sphere, :torus])
   for made in 0..=5 {
     expect (forecaster.forecast(board.after(made)) is none) == (made < 5)

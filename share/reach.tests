@@ -1,6 +1,6 @@
 import random
 import sim
-import ./board { Gluing, board_from, random_board, reversed, straight }
+import ./board { Gluing, blank_board, board_from, eight_edges, random_board, reversed, straight }
 
 fn reachable(polygons: Str, gluings: [Gluing]) -> List<Target> {
   Target.all.filter(target => is_within_reach(board_from(polygons, gluings), target))
@@ -44,15 +44,7 @@ fn compare_with_endings(board: Board, from: Int) {
 
 test "at every position of eight edges, a target is within reach just when an ending has another" {
   set_time_limit(2m)
-  polygons = each(
-    "a b c d e f g h",
-    "a b c d e f, g h",
-    "a b c, d e f g h",
-    "a b c d, e f g h",
-    "a b, c d e f, g h",
-    "a b c, d e, f g h",
-    "a b, c d, e f, g h",
-  )
+  polygons = eight_edges[each(0..eight_edges.size)]
   compare_with_endings(board_from(polygons), 0)
 }
 
@@ -83,7 +75,7 @@ fn check_from(open: [Shape], edit seen: Set<List<Shape>>) {
 // Checks the board that has these polygons, and each that adds some no larger than the last.
 fn check_boards(sides: [Int], spare_edges: Int, edit seen: Set<List<Shape>>) {
   if not sides.is_empty() and sides.sum() % 2 == 0 {
-    check_from(open_shapes(board_from(sides.map(count => "x ".repeat(count)).join(","))), edit seen)
+    check_from(open_shapes(blank_board(sides)), edit seen)
   }
 
   if sides.size == 6 { return }

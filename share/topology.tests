@@ -1,4 +1,4 @@
-import ./board { Twist, board_from, reversed, straight }
+import ./board { Twist, blank_board, board_from, reversed, straight }
 
 fn names(board: Board) -> List<Text> { Topology(board).pieces.map(piece => piece.name()) }
 
@@ -63,10 +63,6 @@ test "the 1,680 ways to close an octagon give each surface as often as they're k
 
 type Sides = Int where 2 <= it <= 6
 pub data Sample { sides: [Sides; 4], moves: List<(u8, u8, Twist)> }
-
-fn blank_board(sides: [Int]) -> Board {
-  board_from(sides.map(count => "x ".repeat(count)).join(","))
-}
 
 pub fn Sample.board(self) -> Board {
   var board = blank_board(@sides.map(count => Int(count)))

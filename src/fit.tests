@@ -1,7 +1,7 @@
 // What has to fit on a laptop's screen. These run in Chromium, since they need a layout.
 import test_tabs { BrowserTab, css }
 import server/scenarios { TestClient }
-import ../share/board { straight }
+import ../share/board { neighbors_glued, straight }
 import ./helpers/boards { six_decagons }
 import ./helpers/classroom { Classroom }
 import ./main { play }
@@ -77,7 +77,7 @@ test "the widest labels keep clear of the next polygon's" {
     })
 
     id = room.game(decagons.join(","))
-    room.make_moves(id, List.filled_by(15, move => straight(2 * move, 2 * move + 1)))
+    room.make_moves(id, neighbors_glued(15))
     labels = open_on_laptop(room.ann, "/games/{id}").bounding_boxes(css(".label"))
     for i, label in labels { expect not labels[..i].any(other => other.overlaps(label)) }
   })

@@ -1,7 +1,7 @@
 // The Rematch button.
 import test_tabs { BrowserTab, css }
 import server/scenarios { kill, start, wait }
-import ../share/board { straight }
+import ../share/board { neighbors_glued }
 import ./games
 import ./helpers/accounts { invited, signed_in }
 import ./helpers/boards { three_spheres, three_squares }
@@ -219,7 +219,7 @@ test "the guide mentions rematches" {
 // Tess's screen for a game on two hexagons, which was saved and played before there were hints.
 fn open_old_game(room: Classroom, first_label: Str) -> BrowserTab {
   id = old_data.game_unchecked(room, "{first_label} b c d e f, g h i j k l", :sphere, :torus)
-  room.make_moves(id, List.filled_by(6, move => straight(2 * move, 2 * move + 1)))
+  room.make_moves(id, neighbors_glued(6))
   old_data.upgrade()
   room.tess.open_tab("/games/{id}")
 }
