@@ -33,9 +33,8 @@ text { text-anchor: middle; dominant-baseline: central }
 .picked.glued .line { stroke-dasharray: 1 7 }
 .arrow { fill: currentColor }
 .label { font: italic calc(22px * var(--lettering)) var(--font-math); fill: currentColor }
-.label.long { font-size: calc(16px * var(--lettering)) }
-/* With many sides, there's little room between an edge and the next polygon. */
-.board:not(.few-sides) .label.broad { font-size: 12px }
+.label[data-size=medium] { font-size: calc(16px * var(--lettering)) }
+.label[data-size=small] { font-size: 12px }
 .partner { font-size: 0.6em }
 .handle { stroke: transparent; stroke-width: 32; cursor: pointer; outline: none }
 

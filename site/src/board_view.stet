@@ -1,8 +1,8 @@
 // Draws a board's polygons, and lets someone pick their free edges.
-import unicode
 import ../../share/board { Board }
 import ./diagram { MarkedEdge, diagrams, move_hue, piece_hue }
 import ./geometry { Side }
+import ./label_size { has_few_sides, label_size }
 
 // `pickable` and `picked` are edges' numbers. `lit_move` is a move to highlight, counting from 1.
 pub view BoardView(
@@ -13,13 +13,10 @@ pub view BoardView(
   on.pick: Size,
 ) {
   live drawn = diagrams(board)
+  live has_room = has_few_sides(board)
   var pointed_corner: Int? = none
 
-  <div
-    class="board"
-    class.few-sides={board.sides().all(count => count <= 6)}
-    data-polygons={@drawn.size}
-  >
+  <div class="board" class.few-sides={@has_room} data-polygons={@drawn.size}>
     for i, polygon in @drawn key i {
       count = polygon.edges.size
       <figure>
@@ -30,6 +27,7 @@ pub view BoardView(
             <EdgeView
               edge={edge}
               side={geometry.side(place, count)}
+              has_room={@has_room}
               is_lit={edge.seam?.move == lit_move}
               is_pickable={pickable.has(edge.number)}
               is_picked={picked.has(edge.number)}
@@ -59,6 +57,7 @@ pub view BoardView(
 view EdgeView(
   edge: MarkedEdge,
   side: Side,
+  has_room: Bool,
   is_lit: Bool,
   is_pickable: Bool,
   is_picked: Bool,
@@ -75,8 +74,7 @@ view EdgeView(
     <path class="line" d={side.path()}/>
     <text
       class="label"
-      class.long={Str(edge.label).char_count() > 1}
-      class.broad={breadth(Str(edge.label)) + breadth(Str(edge.seam?.partner else "")) > 4}
+      data-size={label_size(Str(edge.label), Str(edge.seam?.partner else ""), has_room)}
       transform="translate({side.label.text()})"
     >
       {edge.label}
@@ -108,15 +106,6 @@ view EdgeView(
       />
     }
   </g>
-}
-
-// Roughly how much wider a label is than one of small letters and digits.
-fn breadth(label: Str) -> Int {
-  label.chars.list().sum(char => if unicode.is_lower(char) or char.is_digit() {
-    0
-  } else {
-    unicode.char_width(char)
-  })
 }
 
 // A small picture of a board, with only its shapes and seams.
