@@ -1,7 +1,6 @@
 // What to write on a board's polygons: their names, their arrows and their corners' numbers.
 import ../../share/board { Board, Gluing }
 import ../../share/isolation { EdgeLabel }
-import ../../share/surface { Surface }
 import ../../share/topology { Piece, Topology }
 
 // One side of a gluing. The two sides' arrows show which ends meet. `letter` is what both are
@@ -79,16 +78,3 @@ pub fn move_hue(move: Int) -> Int { (move * 137 + 113) % 360 }
 const piece_hues = [90, 215, 335, 150, 30, 280]
 
 pub fn piece_hue(leader: Int) -> Int { piece_hues[leader] }
-
-// Writes a negative number with a real minus sign.
-pub fn signed(number: Int) -> Text {
-  if number < 0 { "−{-number}" } else { "{number}" }
-}
-
-pub fn sidedness(is_one_sided: Bool) -> Text {
-  if is_one_sided { "One-sided" } else { "Two-sided" }
-}
-
-pub fn describe(surface: Surface) -> Text {
-  "{sidedness(surface.is_one_sided)}, χ = {signed(surface.euler)}"
-}

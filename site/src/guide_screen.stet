@@ -3,9 +3,9 @@ import ../../share/board { Board, Gluing, Polygon, Twist }
 import ../../share/forecasts { max_free_on_large_board, max_small_board }
 import ../../share/surface { Target }
 import ./board_view { BoardView }
-import ./diagram { describe }
 import ./layout { Shell }
 import ./sketches { SurfaceSketch }
+import ./surface_text { describe }
 
 view GuideScreen() at "/guide" in Shell {
   <title>"Guide"</title>

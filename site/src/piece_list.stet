@@ -2,10 +2,11 @@
 import ../../share/board { Board }
 import ../../share/scoring
 import ../../share/topology { Piece, Topology }
-import ./diagram { piece_hue, polygon_names, sidedness, signed }
+import ./diagram { piece_hue, polygon_names }
 import ./phrases { Phrase }
 import ./secrets { ShownPlayer }
 import ./sketches { PieceSketch }
+import ./surface_text { sidedness, signed }
 
 // A piece is marked as a point for any of `players` whose target is known, and matches it.
 pub view PieceList(board: Board, players: [ShownPlayer]) {

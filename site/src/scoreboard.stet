@@ -5,10 +5,10 @@ import ../../share/game_view { GameView }
 import ../../share/reach
 import ../../share/scoring { Status }
 import ../../share/surface { Target }
-import ./diagram { describe }
 import ./phrases { Phrase }
 import ./secrets { ShownPlayer }
 import ./sketches { SecretSketch, SurfaceSketch }
+import ./surface_text { describe }
 
 pub fn headline(game: GameView) -> Text {
   players = game.players
