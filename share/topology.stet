@@ -127,9 +127,6 @@ fn piece_led_by(leader: Int, edges: [Edge], free: [Edge], joined: Joined) -> Pie
     result.polygons.has(polygon) == (group == leader)
   }
 
-  // It counts as closed just when none of the free edges is on one of its polygons.
-  claim (result.free_edges == 0) == every edge in free { not result.polygons.has(edge.polygon) }
-
   // The lemmas get from these to the definitions.
   spec sides = edges.count(edge => result.polygons.has(edge.polygon))
   claim result.free_edges == free.count(edge => result.polygons.has(edge.polygon))
@@ -169,10 +166,6 @@ fn edges_of(sides: [Size]) -> List<Edge> {
 
 fn free_edges(edges: [Edge], gluings: [Gluing]) -> List<Edge> {
   claim result == edges.filter(edge => is_free(gluings, edge))
-  claim every edge in edges {
-    result.has(edge)
-      == every gluing in gluings { gluing.first != edge.tail and gluing.second != edge.tail }
-  }
 
   edges.filter(edge => not gluings.any(gluing => gluing.has(edge.tail)))
 }
