@@ -19,6 +19,7 @@ import ./practice_link
 import ./replay { MoveList, ReplayBar }
 import ./scoreboard { Scoreboard, headline, pairing, progress }
 import ./secrets
+import ./story { Story }
 import ./workbench { Workbench }
 
 // Each id is how many moves that key goes forward.
@@ -47,7 +48,10 @@ view OpenGame(game: GameView, written: [NoteView], is_tutor: Bool, edit move: Si
   // A tutor's screen may be on the projector, so it starts with the targets covered.
   var is_covered = not game.players.any(player => player.is_me)
   live players = secrets.players_at(game, @board, @is_covered)
-  live story = secrets.story_of(game, @is_covered)
+
+  // These are apart so that covering the secrets only retells the story if that would change it.
+  live story_targets = secrets.story_targets(game, @is_covered)
+  live story = Story(game.board, @story_targets)
 
   fn go_to(wanted: Int) {
     @move = if wanted < @made { max(wanted, 0) } else { none }

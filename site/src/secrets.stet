@@ -6,7 +6,7 @@ import ../../share/isolation { Name }
 import ../../share/scoring
 import ../../share/surface { Target }
 import ../../share/topology { Topology }
-import ./story { Story }
+import ./story { StoryTargets }
 
 // A student at one position, with the points that they had there. `tracked` is their target again,
 // if the screen may say whether it's within reach.
@@ -24,9 +24,11 @@ pub fn players_at(game: GameView, board: Board, is_covered: Bool) -> List<ShownP
   })
 }
 
-pub fn story_of(game: GameView, is_covered: Bool) -> Story {
-  tracked = List.filled_by(2, seat => tracked_target(game, seat, is_covered))
-  Story(game.board, tracked: tracked, reviewed: reviewed_targets(game, is_covered))
+pub fn story_targets(game: GameView, is_covered: Bool) -> StoryTargets {
+  StoryTargets {
+    tracked: List.filled_by(2, seat => tracked_target(game, seat, is_covered)),
+    reviewed: reviewed_targets(game, is_covered),
+  }
 }
 
 fn shown_target(game: GameView, seat: Seat, is_covered: Bool) -> Target? {

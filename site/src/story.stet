@@ -28,11 +28,13 @@ pub data BetterMove { gluing: Text, board: Board }
 
 // `tracked` has, by seat, the targets whose loss is to be told. `reviewed` has both targets, if
 // forecasts and mistakes are to be.
-pub fn Story.new(board: Board, tracked: [Target?] = [], reviewed: [Target; 2]? = none) -> Story {
-  review = reviewed.map(targets => Review(board, targets))
+pub data StoryTargets { tracked: List<Target?> = [], reviewed: [Target; 2]? = none }
+
+pub fn Story.new(board: Board, targets: StoryTargets = StoryTargets {}) -> Story {
+  review = targets.reviewed.map(both => Review(board, both))
   steps = List.filled_by(board.gluings.size, made => {
     better = if review is some(found) { found.better_moves[made] } else { none }
-    step(board.after(made), board.after(made + 1), tracked, better)
+    step(board.after(made), board.after(made + 1), targets.tracked, better)
   })
 
   Story { steps, forecasts: review?.forecasts else [] }

@@ -16,7 +16,8 @@ test "two pairs of corners can merge in one move" {
 
 test "a step has its mover, the targets that it lost and its better move" {
   board = board_from("a b c d", [straight(0, 2), straight(1, 3)])
-  told = Story(board, tracked: [:torus, :klein_bottle], reviewed: [:torus, :klein_bottle])
+  targets = StoryTargets { tracked: [:torus, :klein_bottle], reviewed: [:torus, :klein_bottle] }
+  told = Story(board, targets)
   expect told.forecasts == [:draw, :win(1), :win(0)]
   expect told.steps.map(step => step.mover) == [0, 1]
   expect told.steps[0].lost.is_empty() and told.steps[1].lost == [1]
