@@ -8,7 +8,7 @@ None.
 - A visitor sees no game and nobody's name. A student sees only the games that they play in, and is
   sent nobody else's email address.
 - The tutors share one class, so each sees every game, move by move. An admin is a tutor who also
-  gives out roles.
+  gives out roles, and can demote or disable any other admin.
 - Only a tutor who doesn't play in a game sets it up, stops it or starts its rematch.
 
 ### Secret targets

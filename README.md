@@ -17,7 +17,7 @@ Open http://127.0.0.1:8080, and sign in with that address and password. You're t
 5. **Move as Bo.** He picks b and d. Straight makes a torus, and since hints are on, he's warned that it would put his target out of reach. He glues them straight anyway. No edge is free, so the game ends and shows both targets. Ann sees "You won", and Bo sees "Ann won".
 6. **Review it.** On your own screen, step through the moves with the arrows under the board. The forecast goes from "A draw" to "Bo wins" to "Ann wins", so both moves are marked "Mistake". Bo's says "Better: b to d, reversed", and "Try it" opens that move in Practice. You can leave a note on any move, or press Rematch to have them play again with Bo first.
 
-Students can also create their own accounts. The app's Guide explains the game, and Practice is a board for trying gluings alone. NOTES.md has the rules in full.
+Students can also create their own accounts. The app's Guide explains the game, and Practice is a board for trying gluings alone. NOTES.md has the rest of the rules.
 
 ## Limits
 - A name can't be corrected after joining, even by an admin.
@@ -38,7 +38,7 @@ Check both with `stet prove --thorough` and `stet test --thorough --scripts`. Th
 - **Points.** The server gives a student one point for each closed piece that matches their target in one-sidedness and in corners − edges + faces. More points wins, equal points draw, and a stopped game has no winner.
 - **Secrets.** A student can open and list just their own games, and a tutor every game. A player is always told their own target. Until the end, they're sent the same game and list of games whatever their opponent's target is, and their role can't be raised.
 - **Setting up.** Only a tutor who isn't playing sets up a game, stops it or starts its rematch. A game has the polygons, students, targets and Hints switch that were chosen, and keeps them. A new one has no invisible or repeated label, and its polygons can make both targets and a third.
-- **Rematches.** A rematch has the same set-up with the other student first, and changes no other game. It leaves out the earlier targets, unless fewer than three would be left.
+- **Rematches.** A rematch has the same polygons, students and Hints switch, with the other student first, and changes no other game. It leaves out the earlier targets, unless fewer than three would be left.
 - **Notes.** Just those who may see a game can read its notes and, once it's over, add up to 200 each. Nobody writes or alters a note as someone else. A note is removed only by its author or, if they played, by a tutor who didn't.
 - **Forecasts.** A position has a forecast just when its board has at most 20 edges, or at most 12 are free. It doesn't depend on which positions were looked at before.
 
@@ -50,7 +50,7 @@ A better move is checked to be legal and to keep the forecast before it's shown.
 - **Which targets some polygons can make.** The answer is compared with every ending of eight small boards, and the proofs about setting up and rematches take it on trust.
 - **Reach, forecasts and mistakes.** Reach is compared with every ending of seven small boards, and with the next moves on larger ones. Forecasts, mistakes and better moves are compared with trying every gluing over the last four moves of random games.
 - **Dealing.** Tests show that each deal of a rematch's targets is equally likely, so that a student's own doesn't tell them the other.
-- **The rest of the server.** Tests cover accounts, the order and completeness of a game's notes, and calls that crash, repeat or overlap. They also check that no other reply gives away a target or an email address.
+- **The rest of the server.** Tests cover accounts, the order and completeness of a game's notes, and calls that crash, repeat or overlap. They also check that no other reply tells a student their opponent's target, or anyone else's email address.
 - **Everything that the page shows.** Tests play whole games in several tabs, and read back the boards, scores, hints, standings and unfinished notes. They measure in Chromium that the ready-made boards fit a laptop, and that long names fit a phone. The order of mixed scripts is tested against a small model of a browser. The sketches of surfaces were only looked at.
 
 ## The code
